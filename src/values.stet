@@ -1,0 +1,87 @@
+// What a partition's value means, apart from how it was spelled.
+import unicode
+
+// Two spellings of one value give equal Values.
+pub type Value = number(Number) | text(Text)
+
+// A decimal number of any size, since ids can be longer than an Int. `whole` has no leading zeros,
+// `fraction` has no trailing zeros, and zero isn't negative.
+pub data Number { is_negative: Bool, whole: Text, fraction: Text }
+
+pub type Order = below | same | above
+
+const separators = ascii_set(" \t_-/")
+
+// What writers put in a folder's name for rows that have no value.
+const null_markers: List<Text> = ["", "null", "__hive_default_partition__"]
+
+// Returns none if the spelling stands for a missing value.
+pub fn read(spelling: Str) -> Value? {
+  folded = unicode.name_key(spelling)
+  if null_markers.has(folded) { return none }
+  if read_number(folded) is some(number) { return :number(number) }
+
+  parts = folded.split_in(separators).map(part => copy part)
+  :text((calendar_parts(parts) else parts).join("-"))
+}
+
+// Like `read`, for a key whose values are equal only if they're spelled the same.
+pub fn read_exact(spelling: Str) -> Value? {
+  if read(spelling) is none { none } else { :text(spelling) }
+}
+
+fn is_digits(text: Str) -> Bool {
+  not text.is_empty() and text.bytes.all(byte => byte.is_digit())
+}
+
+fn read_number(text: Str) -> Number? {
+  unsigned = text.strip_prefix("-") else text.trim_prefix("+")
+  (before_point, after_point) = unsigned.cut('.')
+  decimals = after_point else "0"
+  if not is_digits(before_point) or not is_digits(decimals) { return none }
+
+  whole = before_point[before_point.skip(0, "0")..]
+  var fraction: Text = decimals
+  while fraction.ends_with("0") { _ = fraction.pop() }
+  is_zero = whole.is_empty() and fraction.is_empty()
+  Number { is_negative: text.starts_with("-") and not is_zero, whole, fraction }
+}
+
+// Gives a date, a month or a season its usual form, which also sorts by time.
+fn calendar_parts(parts: [Text]) -> List<Text>? {
+  if not 2 <= parts.size <= 3 or parts[0].size != 4 or not parts.all(part => is_digits(part)) {
+    return none
+  }
+
+  if parts is [start, end] and end.size == 4 and end.to_int() == (try start.to_int()) + 1 {
+    return [start, end[2..]]
+  }
+
+  if parts[1..].any(part => part.size > 2) { return none }
+
+  parts.map(part => part.pad_start(2, '0'))
+}
+
+// Returns none for a number and a text, which have no order.
+pub fn compare(left: Value, right: Value) -> Order? {
+  claim (result == :same) == (left == right)
+
+  if left == right { return :same }
+  is_below = match (left, right) {
+    (:number(a), :number(b)) => a.is_below(b)
+    (:text(a), :text(b)) => a < b
+    else => return none
+  }
+
+  if is_below { :below } else { :above }
+}
+
+fn Number.is_below(self, other: Number) -> Bool {
+  if @is_negative != other.is_negative { return @is_negative }
+  if @is_negative { other.is_nearer_zero(self) } else { @is_nearer_zero(other) }
+}
+
+fn Number.is_nearer_zero(self, other: Number) -> Bool {
+  if @whole.size != other.whole.size { return @whole.size < other.whole.size }
+  if @whole != other.whole { @whole < other.whole } else { @fraction < other.fraction }
+}

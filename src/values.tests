@@ -1,0 +1,58 @@
+fn order_of(left: Str, right: Str) -> Order? { compare(try read(left), try read(right)) }
+
+test "spellings of one value are equal" {
+  (usual, other) = each(
+    ("BOS", "bos"),
+    ("BOS", " BOS "),
+    ("Golden State", "golden_state"),
+    ("Don\u{10d}i\u{107}", "DONC\u{30c}IC\u{301}"),
+    ("7", "007"),
+    ("7", "+7.0"),
+    ("0", "-0.00"),
+    ("1.5", "01.50"),
+    ("2024-01-05", "2024/1/5"),
+    ("2024-01", "2024_1"),
+    ("2023-24", "2023-2024"),
+    ("1999-00", "1999_2000"),
+  )
+  expect order_of(usual, other) == :same
+}
+
+test "different values stay different" {
+  (one, other) = each(
+    ("7", "70"),
+    ("7", "-7"),
+    ("1.5", "1.05"),
+    ("100", "1"),
+    ("1e3", "1000"),
+    ("A", "A-"),
+    ("2023-24", "2023-2124"),
+    ("2024-1-11", "2024-11-1"),
+    ("Jokic", "Joki\u{107}"),
+    ("123456789012345678901234567890", "123456789012345678901234567891"),
+  )
+  expect read(one) is not none and read(other) is not none and read(one) != read(other)
+}
+
+test "a null marker is no value" {
+  marker = each("", " ", "NULL", "__HIVE_DEFAULT_PARTITION__")
+  expect read(marker) is none and read_exact(marker) is none
+}
+
+expect read_exact("0") != read_exact("00")
+expect order_of("2024-9-30", "2024-10-1") == :below
+expect order_of("lal", "BOS") == :above
+expect order_of("10", "final") is none
+
+fn hundredths(count: i16) -> Text {
+  size = Int(count).abs()
+  sign = if count < 0 { "-" } else { "" }
+  "{sign}{size / 100}.{(size % 100).zero_pad(2)}"
+}
+
+test "numbers are ordered by size" (a: i16, b: i16) {
+  expected: Order = if a < b { :below } else if a == b { :same } else { :above }
+  expect order_of(hundredths(a), hundredths(b)) == expected
+}
+
+test "any spelling can be read" (spelling: Text) { expect read(spelling) == read(" {spelling} ") }
