@@ -1,0 +1,75 @@
+// Data files, and what the names of their folders say about them.
+import system
+import unicode
+import ./places { Binding, Place }
+import ./values { Value }
+
+pub type ByteCount = Int where it >= 0
+
+// A folder's name of the form key=value.
+pub data Level { key: Text, value: Value?, key_spelling: Text, value_spelling: Text }
+
+// A folder that has data files directly in it.
+pub data Folder {
+  path: Text,  // below the dataset's top, for which it's empty
+  levels: List<Level>,
+  has_plain_name: Bool,  // whether some name on the path isn't key=value
+  place: Place,
+}
+
+pub data DataFile { folder: Frozen<Folder>, name: Text, size: ByteCount }
+
+// Partitions and merge plans all refer to the same files, which can number millions.
+pub type File = Frozen<DataFile>
+
+pub fn DataFile.path(self) -> Text {
+  if @folder.path.is_empty() { @name } else { "{@folder.path}/{@name}" }
+}
+
+pub fn total_size(files: [File]) -> Int { files.sum(file => file.size) }
+
+pub fn Folder.keys(self) -> List<Text> { @levels.map(level => level.key) }
+
+// Reads keys and values, wherever they're written, so that filters and folders agree.
+pub data Reader { exact_keys: List<Text> = [] }
+
+// Undoes %XX escapes. A name that wasn't escaped, such as 50%, stays as it is.
+fn unescape(spelling: Str) -> Text {
+  decoded = system.raw_name_bytes(spelling).percent_decode() else return spelling
+  system.decode_file_name(decoded)
+}
+
+pub fn read_key(spelling: Str) -> Text { unicode.name_key(unescape(spelling)) }
+
+// Returns none if the spelling stands for a missing value.
+pub fn Reader.value(self, key: Str, spelling: Str) -> Value? {
+  text = unescape(spelling)
+  if @exact_keys.has(key) { values.read_exact(text) } else { values.read(text) }
+}
+
+fn Reader.level(self, name: Str) -> Level? {
+  (key_spelling, some(value_spelling)) = name.cut('=') else return none
+  key = read_key(key_spelling)
+  if key.is_empty() { return none }
+
+  Level { value: @value(key, value_spelling), key, key_spelling, value_spelling }
+}
+
+pub fn Reader.folder(self, path: Str) -> Folder {
+  names = if path.is_empty() { List<Str>() } else { path.split('/').list() }
+  levels = names.filter_map(name => @level(name))
+  Folder { path, has_plain_name: levels.size < names.size, place: place_of(levels), levels }
+}
+
+// A key is known only if every level that names it gives the same value.
+fn place_of(levels: [Level]) -> Place {
+  var bindings = List<Binding>()
+  for level in levels {
+    value = level.value else continue
+    if levels.all(other => other.key != level.key or other.value == level.value) {
+      bindings.push(Binding { key: level.key, value })
+    }
+  }
+
+  Place { bindings }
+}

@@ -1,0 +1,26 @@
+// What's known about a file's rows from where the file is.
+import ./values { Value }
+
+pub data Binding { key: Text, value: Value }
+
+// A key that has no binding is unknown. Within one layout, a Place identifies a partition.
+pub data Place { bindings: List<Binding> }
+
+// Returns none if the key is unknown.
+pub fn Place.value_of(self, key: Str) -> read Value? {
+  for binding in @bindings {
+    if binding.key == key { return binding.value }
+  }
+
+  none
+}
+
+// Returns the partition that this place falls in, under a layout with these keys.
+pub fn Place.partition(self, layout: [Text]) -> Place {
+  var bindings = List<Binding>()
+  for key in layout {
+    if @value_of(key) is some(value) { bindings.push(Binding { key, value }) }
+  }
+
+  Place { bindings }
+}
