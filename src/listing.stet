@@ -1,0 +1,85 @@
+// Lists a dataset's files from their names and metadata. No file is opened.
+import file_trees { WalkAction, WalkEntry }
+import io
+import system
+import ./dataset { ByteCount, DataFile, File, Folder, Reader }
+
+// Something that may hold data, but couldn't be surveyed.
+pub data Gap { path: Text, reason: Text }
+
+pub data Listing {
+  files: List<File> = [],
+  hidden: List<Text> = [],  // paths that query engines pass over, such as _SUCCESS
+  gaps: List<Gap> = [],
+}
+
+// Sparse files can claim more bytes than an Int can add up.
+pub data TooLarge {}
+
+type Lister {
+  reader: Reader,
+  listing: Listing = Listing {},
+  folders: Map<Text, Frozen<Folder>> = Map(),
+  bytes: ByteCount = 0,
+}
+
+// This is Spark's rule, which lets a key begin with an underscore.
+fn is_hidden(name: [u8]) -> Bool {
+  name.starts_with(".") or (name.starts_with("_") and not name.has('='))
+}
+
+pub fn list(top: Path, reader: Reader) -> Listing {
+  var lister = Lister { reader }
+  file_trees.walk_in(io.Folder.open_to_read(top), entry => lister.visit(entry))
+  lister.listing
+}
+
+fn Lister.visit(edit self, entry: WalkEntry) -> WalkAction {
+  if entry.event is :leaving(..) { return :skip }
+
+  path = system.decode_file_name(entry.relative_path)
+  if is_hidden(entry.name) {
+    @listing.hidden.push(path)
+    return :skip
+  }
+
+  if entry.event is :found(:folder) { return :enter }
+
+  if entry.event is :failed(reason) {
+    @add_failure(path, reason)
+  } else {
+    @look_up(entry, path) catch io.Error(e) { @add_failure(path, e.reason) }
+  }
+
+  :skip
+}
+
+fn Lister.look_up(edit self, entry: WalkEntry, path: Str) {
+  // A file that was removed since its folder was listed is no longer part of the dataset.
+  metadata = file_trees.metadata_of(entry) else return
+  match metadata.kind {
+    :file => @add_file(path, metadata.size)
+    :folder => @add_gap(path, "it changed during the survey")
+    :link => @add_gap(path, "a symbolic link, which isn't followed")
+    :pipe | :socket | :char_device | :block_device | :unknown =>
+      @add_gap(path, "not a regular file")
+  }
+}
+
+fn Lister.add_file(edit self, path: Str, reported_size: Int) {
+  size = ByteCount.of(reported_size) else fail TooLarge {}
+  @bytes = @bytes.checked_add(size) else fail TooLarge {}
+
+  (parent, name) = if path.cut_last('/') is (before, some(after)) {
+    (before, after)
+  } else {
+    ("", path)
+  }
+
+  if not @folders.has(parent) { @folders[parent] = Frozen.of(@reader.folder(parent)) }
+  @listing.files.push(Frozen.of(DataFile { folder: @folders[parent], name, size }))
+}
+
+fn Lister.add_failure(edit self, path: Str, reason: system.FsError) { @add_gap(path, "{reason}") }
+
+fn Lister.add_gap(edit self, path: Str, reason: Str) { @listing.gaps.push(Gap { path, reason }) }
