@@ -73,3 +73,8 @@ fn place_of(levels: [Level]) -> Place {
 
   Place { bindings }
 }
+
+// Gathers the files of each folder. No group is empty.
+pub fn by_folder(files: [File]) -> List<List<File>> {
+  files.group_by(file => file.folder.path).values()
+}
