@@ -78,3 +78,7 @@ fn place_of(levels: [Level]) -> Place {
 pub fn by_folder(files: [File]) -> List<List<File>> {
   files.group_by(file => file.folder.path).values()
 }
+
+pub fn has_key(files: [File], key: Str) -> Bool {
+  files.any(file => file.folder.levels.any(level => level.key == key))
+}

@@ -1,25 +1,67 @@
-// tinytables DATASET
+// tinytables DATASET [OPTIONS]
 import cli
 import io
 import system
 import ./dataset { Reader }
+import ./layouts
 import ./listing
+import ./report { Report }
+import ./survey
+import ./text_report
 
 // Surveys a dataset that's split into key=value folders.
-data Options { dataset: cli.File }
+data Options {
+  dataset: cli.File,
+  layout: Text?,  // the keys that it should be split by, as in season,team (default: the commonest)
+  exact: List<Text>,  // a key whose values are equal only if they're spelled the same
+  all: Bool,  // don't shorten long lists
+}
 
-Options is cli.Cli { dataset as "DATASET" }
+Options is cli.Cli {
+  dataset as "DATASET", layout as "--layout KEYS", exact as "--exact KEY"
+}
+
+// A mistake in the options, in words for the user.
+data Mistake { message: Text }
+
+// Reads a list such as "season,team". An empty one is the flat layout.
+fn read_keys(option: Str, text: Str) -> List<Text> {
+  if text.is_empty() { return [] }
+
+  keys = text.split(',').map(key => dataset.read_key(key))
+  if keys.has("") or Set.of(keys).size < keys.size {
+    fail Mistake { message: "{option} needs different keys with commas between them" }
+  }
+
+  keys
+}
 
 fn run(options: Options) -> u8 {
-  found = listing.list(options.dataset.path(), Reader {})
-  io.write_stdout("{found.files.size} files, {dataset.total_size(found.files)} bytes\n")
-  if found.gaps.is_empty() { 0 } else { 3 }
+  reader = Reader { exact_keys: options.exact.map(key => dataset.read_key(key)) }
+  given_layout = if options.layout is some(text) { read_keys("--layout", text) } else { none }
+
+  found = listing.list(options.dataset.path(), reader)
+  for key in reader.exact_keys {
+    if not dataset.has_key(found.files, key) {
+      fail Mistake { message: "--exact: no folder has the key {key}" }
+    }
+  }
+
+  surveyed = survey.of(found.files, given_layout else layouts.infer(found.files))
+  result = report.build(found, surveyed)
+  io.write_stdout(text_report.render(result, options.all))
+  exit_code(result)
+}
+
+fn exit_code(result: Report) -> u8 {
+  if not result.not_surveyed.is_empty() { 3 } else if result.is_consistent() { 0 } else { 1 }
 }
 
 fn main() -> u8 {
   options = cli.read<Options>("tinytables") catch e { return cli.report(e) }
   run(options) catch e {
     message = match e {
+      Mistake(mistake) => mistake.message
       io.Error(error) => "{error}"
       listing.TooLarge(_) => "the files' sizes add up to 8 EiB or more"
     }

@@ -2,7 +2,7 @@
 import server/scenarios { CommandResult, run_command, write_file }
 
 // Runs a test's commands on a machine that has files of these sizes in the folder d.
-fn with_dataset(files: [(Str, Size)], scene: fn()) {
+fn with_dataset(files: [(Text, Size)], scene: fn()) {
   scenarios.run(main, autostart: false, () => {
     for (path, size) in files { write_file("d/{path}", "x".repeat(size)) }
     scene()
@@ -13,9 +13,87 @@ fn refusal(message: Str) -> CommandResult {
   CommandResult { exit_code: 2, stderr: "tinytables: {message}\n" }
 }
 
-test "files and bytes are counted" with scenarios {
-  with_dataset([("season=2024/a", 10), ("season=2025/b", 5)], () => {
-    expect run_command("d") == CommandResult { stdout: "2 files, 15 bytes\n" }
+const untidy: List<(Text, Size)> = [
+  ("season=2024/team=BOS/a.csv", 10),
+  ("season=2024/team=BOS/b.csv", 10),
+  ("season=2024/team=BOS/_SUCCESS", 0),
+  ("season=2024/team=bos/c.csv", 10),
+  ("season=2024/team=LAL/d.csv", 20),
+  ("season=2024/lost.csv", 5),
+  ("Team=LAL/season=2025/e.csv", 40),
+]
+
+test "a survey finds swapped levels, spellings and strays" with scenarios {
+  with_dataset(untidy, () => {
+    result = run_command("d")
+    expect result.exit_code == 1
+    expect result.stdout.starts_with("""
+      Layout: season/team
+        6 data files, 95 B, 3 partitions, 1 stray
+        1 hidden name passed over
+
+      Partitions, by most files (3)
+        season=2024/team=BOS  3 files  30 B
+        season=2025/team=LAL   1 file  40 B
+        season=2024/team=LAL   1 file  20 B
+
+      Swapped levels (1)
+        Team=LAL/season=2025  1 file  belongs in season=2025/team=LAL
+
+      Keys spelled in several ways (1)
+        team  "team" in 4 files, "Team" in 1 file
+
+      Values spelled in several ways (1)
+        team  "BOS" in 2 files, "bos" in 1 file
+
+      Strays (1)
+        season=2024/lost.csv  5 B  too shallow
+      """)
+  })
+}
+
+test "each kind of finding is enough for exit code 1" with scenarios {
+  (other, exit_code) =
+    each(("a=2/b=1/x", 0), ("b=1/a=2/x", 1), ("A=2/b=1/x", 1), ("a=01/b=1/x", 1), ("a=2/x", 1))
+  with_dataset([("a=1/b=1/x", 1), (other, 1)], () => {
+    result = run_command("d")
+    expect result.exit_code == exit_code
+    expect result.stdout.contains("No inconsistencies found.") == (exit_code == 0)
+  })
+}
+
+test "--layout and --exact override what's inferred" with scenarios {
+  with_dataset(untidy, () => {
+    expect run_command("d --layout Season").stdout.contains("1 partition, 5 strays")
+    expect run_command("d --layout ''").stdout.contains("0 partitions, 6 strays")
+    expect run_command("d --exact team").stdout.contains("4 partitions, 1 stray")
+    expect run_command("d --exact taem") == refusal("--exact: no folder has the key taem")
+    expect run_command("d --layout {each("a,,b", "a,A")}")
+      == refusal("--layout needs different keys with commas between them")
+  })
+}
+
+test "a long list is shortened unless --all is given" with scenarios {
+  with_dataset([], () => {
+    for number in 10..22 { write_file("d/old/{number}", "") }
+    expect run_command("d").stdout.contains("  ... and 2 more, which --all lists\n")
+    expect not run_command("d").stdout.contains("old/20")
+    expect run_command("d --all").stdout.contains("old/21")
+  })
+}
+
+test "an incomplete survey says so, and exits with 3" with scenarios {
+  with_dataset(untidy, () => {
+    scenarios.main_host().edit_disk(disk => disk.denied = ["d/season=2024"])
+    result = run_command("d")
+    expect result.exit_code == 3 and result.stdout.contains("The survey is incomplete")
+    expect result.stdout.contains("Not surveyed (1)\n  season=2024  access is denied\n")
+  })
+}
+
+test "a name can't send escapes to the terminal" with scenarios {
+  with_dataset([("a\u{1b}[2J=b\u{1b}[2J/x", 1), ("c\u{1b}[2J", 1)], () => {
+    expect not run_command("d").stdout.contains("\u{1b}")
   })
 }
 

@@ -21,7 +21,7 @@ expect_text() {
 mkdir -p d/season=2024
 printf rows > d/season=2024/a.parquet
 expect_exit 0 "$PROGRAM" d
-expect_text out '1 files, 4 bytes'
+expect_text out '1 data file, 4 B'
 
 expect_exit 2 "$PROGRAM" missing
 expect_text err 'no such file or folder'

@@ -1,0 +1,68 @@
+// Words a report for people.
+import printf
+import ./page { Page }
+import ./report { Report }
+import ./spellings { Variants }
+
+pub fn render(result: Report, shows_all: Bool) -> Text {
+  var out = Page.new(shows_all)
+  add_summary(edit out, result)
+  add_findings(edit out, result)
+  out.text
+}
+
+fn size(bytes: Int) -> Text { printf.format_size(bytes, :binary) }
+
+fn counted(count: Int, noun: Str) -> Text {
+  "{count.with_commas()} {noun}{if count == 1 { "" } else { "s" }}"
+}
+
+fn layout_name(layout: [Text]) -> Text {
+  if layout.is_empty() { "(flat)" } else { layout.join("/") }
+}
+
+fn folder_name(path: Str) -> Text {
+  if path.is_empty() { "." } else { path }
+}
+
+fn add_summary(edit out: Page, result: Report) {
+  out.heading("Layout: {layout_name(result.layout)}")
+  partitions = counted(result.partitions.size, "partition")
+  strays = counted(result.strays.size, "stray")
+  out.line("{counted(result.files, "data file")}, {size(result.bytes)}, {partitions}, {strays}")
+  if not result.hidden.is_empty() {
+    out.line("{counted(result.hidden.size, "hidden name")} passed over")
+  }
+
+  if not result.not_surveyed.is_empty() {
+    out.line("The survey is incomplete, so every count may be too low.")
+  } else if result.is_consistent() {
+    out.line("No inconsistencies found.")
+  }
+
+  out.list("Not surveyed", result.not_surveyed, [], gap => [gap.path, gap.reason])
+
+  fullest_first = result.partitions.sorted_by(each => -each.files.size)
+  out.list("Partitions, by most files", fullest_first, [:left, :right, :right], each => {
+    [folder_name(each.partition), counted(each.files.size, "file"), size(each.bytes)]
+  })
+}
+
+fn add_findings(edit out: Page, result: Report) {
+  out.list("Swapped levels", result.swapped, [:left, :right], each => {
+    [each.folder, counted(each.files, "file"), "belongs in {each.partition}"]
+  })
+
+  add_spellings(edit out, "Keys spelled in several ways", result.key_spellings)
+  add_spellings(edit out, "Values spelled in several ways", result.value_spellings)
+  out.list("Strays", result.strays, [:left, :right], stray => {
+    [stray.path, size(stray.bytes), stray.reason.description]
+  })
+}
+
+fn add_spellings(edit out: Page, title: Str, all_variants: [Variants]) {
+  out.list(title, all_variants, [], variants => {
+    uses = variants.spellings.map(each => "\"{each.text}\" in {counted(each.files, "file")}")
+    [variants.key, uses.join(", ")]
+  })
+}
