@@ -17,6 +17,11 @@ pub fn Place.value_of(self, key: Str) -> read Value? {
 
 // Returns the partition that this place falls in, under a layout with these keys.
 pub fn Place.partition(self, layout: [Text]) -> Place {
+  // The layout's keys keep their values, and every other key becomes unknown.
+  claim every key: Text {
+    result.value_of(key) == if layout.has(key) { @value_of(key) } else { none }
+  }
+
   var bindings = List<Binding>()
   for key in layout {
     if @value_of(key) is some(value) { bindings.push(Binding { key, value }) }

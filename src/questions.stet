@@ -1,0 +1,97 @@
+// Works out which files a question has to open.
+import ./dataset { File }
+import ./places { Place }
+import ./values { Order, Value }
+
+pub table Comparison | symbol: Str {
+  at_most            | "<="
+  less               | "<"
+  at_least           | ">="
+  greater            | ">"
+}
+
+table allows(comparison: Comparison, order: Order) -> Bool {
+  :less or :at_most     | :below => true
+  :at_most or :at_least | :same  => true
+  :at_least or :greater | :above => true
+  _                     | _      => false
+}
+
+pub type Test = one_of(List<Value>) | none_of(List<Value>) | compare(Comparison, Value)
+
+pub data Filter { key: Text, test: Test }
+
+// A row answers a question if it passes all of the filters.
+pub data Question { text: Text, filters: List<Filter> }
+
+// `unsure` means that the folders' names can't settle it, so the file has to be opened.
+pub type Verdict = wanted | unsure | ruled_out
+
+fn verdict_of(passes: Bool) -> Verdict {
+  if passes { :wanted } else { :ruled_out }
+}
+
+pub fn Filter.verdict(self, place: Place) -> Verdict {
+  // A file whose key is unknown counts as needing to be opened by any filter on that key.
+  claim if place.value_of(@key) is none { result == :unsure }
+
+  value = place.value_of(@key) else return :unsure
+  match @test {
+    :one_of(allowed) => verdict_of(allowed.has(value))
+    :none_of(excluded) => verdict_of(not excluded.has(value))
+    :compare(comparison, bound) => {
+      order = values.compare(value, bound) else return :unsure
+      verdict_of(allows(comparison, order))
+    }
+  }
+}
+
+pub fn Question.verdict(self, place: Place) -> Verdict {
+  // A file is skipped only if some filter rules it out by a key that's known.
+  claim (result == :ruled_out) == @filters.any(filter => {
+    place.value_of(filter.key) is not none and filter.verdict(place) == :ruled_out
+  })
+
+  if @filters.any(filter => filter.verdict(place) == :ruled_out) { return :ruled_out }
+
+  if @filters.any(filter => filter.verdict(place) == :unsure) { :unsure } else { :wanted }
+}
+
+pub fn Question.opens(self, place: Place) -> Bool { @verdict(place) != :ruled_out }
+
+// Whether all that `place` says is true of a row whose keys are as in `row`.
+pub spec fn could_hold(place: Place, row: Place) -> Bool {
+  every key: Text {
+    place.value_of(key) is none or place.value_of(key) == row.value_of(key)
+  }
+}
+
+// A file that could hold a row that's asked for is opened, under today's layout or any other.
+pub proof fn no_answer_is_missed(question: Question, place: Place, row: Place, layout: [Text]) {
+  require could_hold(place, row), question.verdict(row) == :wanted
+
+  claim question.opens(place)
+  claim question.opens(place.partition(layout))
+}
+
+// What a question has to open. `unsure_files` are among `files`.
+pub data Cost { files: Int = 0, bytes: Int = 0, unsure_files: Int = 0 }
+
+// Counts some files that all get the same verdict.
+pub fn Cost.add(edit self, verdict: Verdict, files: Int, bytes: Int) {
+  if verdict == :ruled_out { return }
+
+  @files += files
+  @bytes += bytes
+  if verdict == :unsure { @unsure_files += files }
+}
+
+// The cost of reading the files where they are now.
+pub fn Question.cost(self, files: [File]) -> Cost {
+  claim result.files == files.count(file => @opens(file.folder.place))
+  claim result.bytes == files.sum(file => if @opens(file.folder.place) { file.size } else { 0 })
+
+  var cost = Cost {}
+  for file in files { cost.add(@verdict(file.folder.place), 1, file.size) }
+  cost
+}
