@@ -5,6 +5,8 @@ import system
 import ./dataset { Reader }
 import ./layouts
 import ./listing
+import ./question_syntax
+import ./questions { Question }
 import ./report { Report }
 import ./survey
 import ./text_report
@@ -12,13 +14,19 @@ import ./text_report
 // Surveys a dataset that's split into key=value folders.
 data Options {
   dataset: cli.File,
+  filters: List<Text>,  // a sample question, such as "season=2024 and team in (BOS, LAL)"
+  questions: cli.FileOrDash?,  // a file with a question on each line, or - for standard input
   layout: Text?,  // the keys that it should be split by, as in season,team (default: the commonest)
   exact: List<Text>,  // a key whose values are equal only if they're spelled the same
   all: Bool,  // don't shorten long lists
 }
 
 Options is cli.Cli {
-  dataset as "DATASET", layout as "--layout KEYS", exact as "--exact KEY"
+  dataset as "DATASET",
+  filters as "-w --where QUESTION",
+  questions as "-q --questions FILE",
+  layout as "--layout KEYS",
+  exact as "--exact KEY"
 }
 
 // A mistake in the options, in words for the user.
@@ -36,9 +44,31 @@ fn read_keys(option: Str, text: Str) -> List<Text> {
   keys
 }
 
+fn read_question(source: Str, text: Str, reader: Reader) -> Question {
+  question_syntax.parse(text, reader) catch e {
+    fail Mistake { message: "{source}, column {e.column}: {e.message}" }
+  }
+}
+
+fn read_questions(options: Options, reader: Reader) -> List<Question> {
+  var asked = options.filters.map(text => read_question("--where \"{text}\"", text, reader))
+  file = options.questions else return asked
+
+  contents = io.reader_or_stdin(file.path()).read_all()
+  for index, line in system.decode_file_name(contents).lines() {
+    if line.is_blank() or line.trim_start().starts_with("#") { continue }
+    asked.push(read_question("{file.text()}, line {index + 1}", line, reader))
+  }
+
+  if asked.is_empty() { fail Mistake { message: "{file.text()} has no questions" } }
+
+  asked
+}
+
 fn run(options: Options) -> u8 {
   reader = Reader { exact_keys: options.exact.map(key => dataset.read_key(key)) }
   given_layout = if options.layout is some(text) { read_keys("--layout", text) } else { none }
+  asked = read_questions(options, reader)
 
   found = listing.list(options.dataset.path(), reader)
   for key in reader.exact_keys {
@@ -48,7 +78,7 @@ fn run(options: Options) -> u8 {
   }
 
   surveyed = survey.of(found.files, given_layout else layouts.infer(found.files))
-  result = report.build(found, surveyed)
+  result = report.build(found, surveyed, asked)
   io.write_stdout(text_report.render(result, options.all))
   exit_code(result)
 }

@@ -73,6 +73,50 @@ test "--layout and --exact override what's inferred" with scenarios {
   })
 }
 
+test "questions come from options and from a file" with scenarios {
+  with_dataset(untidy, () => {
+    write_file("asked", "\u{feff}# Weekly\r\n\r\nseason > 2024\r\nplayer = Tatum\r\n")
+    expect run_command("d -w team=BOS -q asked").stdout.contains("""
+      Questions
+            question        files  bytes  unsure
+        Q1  team=BOS            4   35 B       1
+        Q2  season > 2024       1   40 B       0
+        Q3  player = Tatum      6   95 B       6
+        An unsure file is opened because its path doesn't say whether it's wanted.
+        Q3: no folder has the key player.
+      """)
+    expect run_command("d -q -", input: "team=BOS") == run_command("d -w team=BOS")
+  })
+}
+
+test "with no questions, a middling value of each key is asked for" with scenarios {
+  files: List<(Text, Size)> = [
+    ("a=1/x", 1),
+    ("a=1/y", 1),
+    ("a=1/z", 1),
+    ("a=2/x", 1),
+    ("a=3/x", 1),
+    ("a=3/y", 1),
+  ]
+  with_dataset(files, () => {
+    expect run_command("d").stdout.contains("""
+      Questions (made up: give your own with --where)
+            question  files  bytes  unsure
+        Q1  a=3           2    2 B       0
+      """)
+  })
+}
+
+test "a mistake in a question says where it is" with scenarios {
+  with_dataset(untidy, () => {
+    expect run_command("d -w team=") == refusal(`--where "team=", column 6: expected a value`)
+    write_file("asked", "a=1\na=1 or a=2\n")
+    expect run_command("d -q asked") == refusal("asked, line 2, column 5: expected the word and")
+    write_file("asked", "# None yet\n")
+    expect run_command("d -q asked") == refusal("asked has no questions")
+  })
+}
+
 test "a long list is shortened unless --all is given" with scenarios {
   with_dataset([], () => {
     for number in 10..22 { write_file("d/old/{number}", "") }

@@ -2,8 +2,10 @@
 import ./dataset { File }
 import ./layouts { Misfit }
 import ./listing { Gap, Listing }
+import ./questions { Cost, Question }
 import ./spellings { UsualSpellings, Variants }
 import ./survey { Survey }
+import ./typical
 
 pub data Report {
   files: Int,
@@ -16,15 +18,21 @@ pub data Report {
   strays: List<Stray>,
   hidden: List<Text>,
   not_surveyed: List<Gap>,
+  are_questions_made_up: Bool,
+  questions: List<Answer>,
 }
 
 pub data FileSet { partition: Text, bytes: Int, files: List<Text> }
 pub data SwappedFolder { folder: Text, files: Int, partition: Text }
 pub data Stray { path: Text, bytes: Int, reason: Misfit }
 
-pub fn build(found: Listing, surveyed: Survey) -> Report {
+// What a question costs today. `absent_keys` are those of its keys that no folder has.
+pub data Answer { question: Text, cost: Cost, absent_keys: List<Text> }
+
+pub fn build(found: Listing, surveyed: Survey, given: List<Question>) -> Report {
   spelled = spellings.collect(found.files)
   usual = spelled.usual()
+  asked = if given.is_empty() { typical.questions_for(surveyed, usual) } else { given }
   Report {
     files: found.files.size,
     bytes: dataset.total_size(found.files),
@@ -38,6 +46,8 @@ pub fn build(found: Listing, surveyed: Survey) -> Report {
     strays: surveyed.strays.map(file => stray(file, surveyed.layout)),
     hidden: found.hidden,
     not_surveyed: found.gaps,
+    are_questions_made_up: given.is_empty(),
+    questions: asked.map(question => answer(question, found.files)),
   }
 }
 
@@ -56,6 +66,12 @@ fn swapped_folders(surveyed: Survey, usual: UsualSpellings) -> List<SwappedFolde
 fn stray(file: File, layout: [Text]) -> Stray {
   :stray(reason) = layouts.fit(file.folder.value, layout) else panic("a stray fits the layout")
   Stray { path: file.path(), bytes: file.size, reason }
+}
+
+fn answer(question: Question, files: [File]) -> Answer {
+  keys = Set.of(question.filters.map(filter => filter.key)).keys()
+  absent_keys = keys.filter(key => not dataset.has_key(files, key))
+  Answer { question: question.text, cost: question.cost(files), absent_keys }
 }
 
 pub fn Report.is_consistent(self) -> Bool {

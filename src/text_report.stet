@@ -1,6 +1,6 @@
 // Words a report for people.
 import printf
-import ./page { Page }
+import ./page { Page, Row }
 import ./report { Report }
 import ./spellings { Variants }
 
@@ -8,6 +8,7 @@ pub fn render(result: Report, shows_all: Bool) -> Text {
   var out = Page.new(shows_all)
   add_summary(edit out, result)
   add_findings(edit out, result)
+  add_questions(edit out, result)
   out.text
 }
 
@@ -65,4 +66,31 @@ fn add_spellings(edit out: Page, title: Str, all_variants: [Variants]) {
     uses = variants.spellings.map(each => "\"{each.text}\" in {counted(each.files, "file")}")
     [variants.key, uses.join(", ")]
   })
+}
+
+fn add_questions(edit out: Page, result: Report) {
+  if result.questions.is_empty() { return }
+
+  source = if result.are_questions_made_up { " (made up: give your own with --where)" } else { "" }
+  out.heading("Questions{source}")
+  var rows: List<Row> = [["", "question", "files", "bytes", "unsure"]]
+  for index, answer in result.questions {
+    cost = answer.cost
+    rows.push([
+      "Q{index + 1}",
+      answer.question,
+      cost.files.with_commas(),
+      size(cost.bytes),
+      cost.unsure_files.with_commas(),
+    ])
+  }
+
+  out.table(rows, [:left, :left, :right, :right, :right])
+  if result.questions.any(answer => answer.cost.unsure_files > 0) {
+    out.line("An unsure file is opened because its path doesn't say whether it's wanted.")
+  }
+
+  for index, answer in result.questions {
+    for key in answer.absent_keys { out.line("Q{index + 1}: no folder has the key {key}.") }
+  }
 }

@@ -1,0 +1,25 @@
+// Makes up questions, for a run that's given none.
+import ./places { Binding }
+import ./questions { Filter, Question }
+import ./spellings { UsualSpellings }
+import ./survey { Survey }
+import ./values { Value }
+
+// Asks for one value of each key: the one with the median number of files.
+pub fn questions_for(surveyed: Survey, usual: UsualSpellings) -> List<Question> {
+  surveyed.layout.filter_map(key => {
+    value = try median_value(surveyed, key)
+    text = "{key}={usual.value(Binding { key, value })}"
+    Question { text, filters: [Filter { key, test: :one_of([value]) }] }
+  })
+}
+
+fn median_value(surveyed: Survey, key: Str) -> Value? {
+  var file_counts = Map<Value, Int>()
+  for partition, files in surveyed.partitions {
+    if partition.value_of(key) is some(value) { file_counts.get_or_insert(value, 0) += files.size }
+  }
+
+  entries = file_counts.entry_list().sorted_by(entry => entry.value)
+  entries.get(entries.size / 2)?.key
+}
