@@ -1,0 +1,62 @@
+// Packs one partition's small files into files of up to a target size.
+import ./dataset { ByteCount, DataFile, File }
+
+// A file is small if it's below `small`, and a merged file is at most `target`.
+pub data Sizes { small: ByteCount, target: ByteCount } where small <= target
+
+// One file as it would be afterward. It's a merge group if it has several sources.
+pub data Output { sources: List<File> }
+
+const compressions: List<Text> = ["gz", "bz2", "xz", "zst", "lz4", "snappy", "deflate"]
+
+// Returns a name's extension, along with the one before it if it's only a compression's.
+pub fn format_of(name: Str) -> Str {
+  (stem, some(last)) = name.cut_last('.') else return ""
+  if not (last.get(0) is some(first) and first.is_letter()) { return "" }
+
+  if compressions.has(last) and stem.find_last('.') is some(dot) { name[dot + 1..] } else { last }
+}
+
+pub spec fn is_allowed(output: Output, sizes: Sizes) -> Bool {
+  output.sources.size == 1 or (output.sources.size > 1 and can_merge(output.sources, sizes))
+}
+
+spec fn can_merge(files: [File], sizes: Sizes) -> Bool {
+  files.sum(file => file.size) <= sizes.target and every file in files {
+    file.size < sizes.small and format_of(file.name) == format_of(files[0].name)
+  }
+}
+
+// Files are taken in order, and not by size, so that rows that were neighbors stay together.
+pub fn pack(files: [File], sizes: Sizes) -> List<Output> {
+  claim every file: File {
+    result.sum(output => output.sources.count_of(file)) == files.count_of(file)
+  }
+
+  claim every output in result { is_allowed(output, sizes) }
+  claim every output in result {
+    every file in output.sources { files.has(file) }
+  }
+
+  var outputs = List<Output>(), group = List<File>(), group_bytes = 0
+  for file in files.sorted_by(file => format_of(file.name)) {
+    if file.size >= sizes.small {
+      outputs.push(Output { sources: [file] })
+      continue
+    }
+
+    if group.first() is some(first)
+        and (file.size > sizes.target - group_bytes
+          or format_of(file.name) != format_of(first.name)) {
+      outputs.push(Output { sources: replace(edit group, []) })
+      group_bytes = 0
+    }
+
+    group.push(file)
+    group_bytes += file.size
+  }
+
+  if not group.is_empty() { outputs.push(Output { sources: group }) }
+
+  outputs
+}

@@ -1,0 +1,17 @@
+import ./samples
+
+fn packed(files: [(Str, Size)]) -> Text {
+  outputs =
+    pack(files.map(((name, size)) => samples.file(name, size)), Sizes { small: 6, target: 10 })
+  outputs.map(output => samples.paths(output.sources).join("+")).join(" ")
+}
+
+expect packed([]) == ""
+expect packed([("a", 5), ("b", 5), ("c", 1), ("d", 0)]) == "a+b c+d"
+expect packed([("a", 1), ("b", 6), ("c", 1), ("d", 99)]) == "b d a+c"
+expect packed([("a.csv", 1), ("b.orc", 1), ("c.csv", 1)]) == "a.csv+c.csv b.orc"
+
+expect format_of("part-0.c000.snappy.parquet") == "parquet"
+expect format_of("shots.csv.gz") == "csv.gz"
+expect format_of("shots.gz") == "gz"
+expect format_of(each("000000_0", "shots.17", "shots.")) == ""
