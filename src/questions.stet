@@ -57,6 +57,8 @@ pub fn Question.verdict(self, place: Place) -> Verdict {
   if @filters.any(filter => filter.verdict(place) == :unsure) { :unsure } else { :wanted }
 }
 
+pub fn Question.uses_key(self, key: Str) -> Bool { @filters.any(filter => filter.key == key) }
+
 pub fn Question.opens(self, place: Place) -> Bool { @verdict(place) != :ruled_out }
 
 // Whether all that `place` says is true of a row whose keys are as in `row`.
