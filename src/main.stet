@@ -1,10 +1,13 @@
 // tinytables DATASET [OPTIONS]
 import cli
 import io
+import settings
 import system
-import ./dataset { Reader }
+import ./dataset { ByteCount, Reader }
 import ./layouts
 import ./listing
+import ./packing { Sizes }
+import ./proposals { Tuning }
 import ./question_syntax
 import ./questions { Question }
 import ./report { Report }
@@ -18,6 +21,10 @@ data Options {
   questions: cli.FileOrDash?,  // a file with a question on each line, or - for standard input
   layout: Text?,  // the keys that it should be split by, as in season,team (default: the commonest)
   exact: List<Text>,  // a key whose values are equal only if they're spelled the same
+  keep: Text?,  // plan merges for a layout with these keys (default: the cheapest)
+  target: Text = "128MiB",  // the largest size of a merged file
+  small: Text?,  // merge only files below this size (default: a quarter of the target)
+  open_cost: Text = "4MiB",  // how much could be read in the time that it takes to open a file
   all: Bool,  // don't shorten long lists
 }
 
@@ -26,15 +33,20 @@ Options is cli.Cli {
   filters as "-w --where QUESTION",
   questions as "-q --questions FILE",
   layout as "--layout KEYS",
-  exact as "--exact KEY"
+  exact as "--exact KEY",
+  keep as "--keep KEYS",
+  target as "--target SIZE",
+  small as "--small SIZE",
+  open_cost as "--open-cost SIZE"
 }
 
 // A mistake in the options, in words for the user.
 data Mistake { message: Text }
 
 // Reads a list such as "season,team". An empty one is the flat layout.
-fn read_keys(option: Str, text: Str) -> List<Text> {
-  if text.is_empty() { return [] }
+fn read_keys(option: Str, given: Text?) -> List<Text>? {
+  text = try given
+  if text.is_empty() { return List<Text>() }
 
   keys = text.split(',').map(key => dataset.read_key(key))
   if keys.has("") or Set.of(keys).size < keys.size {
@@ -42,6 +54,20 @@ fn read_keys(option: Str, text: Str) -> List<Text> {
   }
 
   keys
+}
+
+fn read_size(option: Str, text: Str) -> ByteCount {
+  if settings.SizeBase.binary.parse_size(text) is some(bytes) and bytes >= 0 { return bytes }
+
+  fail Mistake { message: "{option} needs a size, such as 64MiB" }
+}
+
+fn read_tuning(options: Options) -> Tuning {
+  target = read_size("--target", options.target)
+  small = if options.small is some(text) { read_size("--small", text) } else { target / 4 }
+  if small > target { fail Mistake { message: "--small is above --target" } }
+
+  Tuning { sizes: Sizes { small, target }, open_cost: read_size("--open-cost", options.open_cost) }
 }
 
 fn read_question(source: Str, text: Str, reader: Reader) -> Question {
@@ -67,7 +93,9 @@ fn read_questions(options: Options, reader: Reader) -> List<Question> {
 
 fn run(options: Options) -> u8 {
   reader = Reader { exact_keys: options.exact.map(key => dataset.read_key(key)) }
-  given_layout = if options.layout is some(text) { read_keys("--layout", text) } else { none }
+  given_layout = read_keys("--layout", options.layout)
+  kept = read_keys("--keep", options.keep)
+  tuning = read_tuning(options)
   asked = read_questions(options, reader)
 
   found = listing.list(options.dataset.path(), reader)
@@ -77,8 +105,12 @@ fn run(options: Options) -> u8 {
     }
   }
 
-  surveyed = survey.of(found.files, given_layout else layouts.infer(found.files))
-  result = report.build(found, surveyed, asked)
+  layout = given_layout else layouts.infer(found.files)
+  if kept is some(keys) and keys.first_where(key => not layout.has(key)) is some(key) {
+    fail Mistake { message: "--keep: the layout doesn't have the key {key}" }
+  }
+
+  result = report.build(found, survey.of(found.files, layout), asked, tuning, kept)
   io.write_stdout(text_report.render(result, options.all))
   exit_code(result)
 }

@@ -6,7 +6,7 @@ pub type Row = List<Text>
 
 const rows_shown = 10
 
-pub type Page { shows_all: Bool, pub readonly text: Text = "" }
+pub type Page { pub readonly shows_all: Bool, pub readonly text: Text = "" }
 
 pub fn Page.new(shows_all: Bool) -> Page { Page { shows_all } }
 

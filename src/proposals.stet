@@ -28,17 +28,7 @@ pub fn candidates(layout: [Text], asked: [Question]) -> List<List<Text>> {
   found.keys().sorted_by(keys => -keys.size)
 }
 
-// The dataset as it is, with nothing merged.
-pub fn today(files: [File], surveyed: Survey, asked: [Question]) -> Outcome {
-  Outcome {
-    layout: surveyed.layout,
-    partitions: surveyed.partitions.size,
-    files: files.size,
-    costs: asked.map(question => question.cost(files)),
-  }
-}
-
-pub fn outcome(plan: merges.Plan, strays: [File], asked: [Question]) -> Outcome {
+fn outcome(plan: merges.Plan, strays: [File], asked: [Question]) -> Outcome {
   Outcome {
     layout: plan.layout,
     partitions: plan.partitions.size,
@@ -48,17 +38,19 @@ pub fn outcome(plan: merges.Plan, strays: [File], asked: [Question]) -> Outcome 
 }
 
 // The work of asking every question once, in bytes.
-pub fn Outcome.work(self, open_cost: ByteCount) -> i128 {
-  @costs.sum(cost => i128(cost.bytes) + i128(cost.files) * i128(open_cost))
+pub fn work(costs: [Cost], open_cost: ByteCount) -> i128 {
+  costs.sum(cost => i128(cost.bytes) + i128(cost.files) * i128(open_cost))
 }
 
 // A tie goes to the earliest, which has the most keys and so changes the least.
 pub fn cheapest(outcomes: [Outcome], open_cost: ByteCount) -> Outcome {
   require not outcomes.is_empty()
   claim outcomes.has(result)
-  claim every other in outcomes { result.work(open_cost) <= other.work(open_cost) }
+  claim every other in outcomes {
+    work(result.costs, open_cost) <= work(other.costs, open_cost)
+  }
 
-  outcomes.min_by(each => each.work(open_cost)) else panic("there are no outcomes")
+  outcomes.min_by(each => work(each.costs, open_cost)) else panic("there are no outcomes")
 }
 
 // `outcomes` has one for each layout that was tried, and `plan` is for the proposed one.

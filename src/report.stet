@@ -2,6 +2,8 @@
 import ./dataset { File }
 import ./layouts { Misfit }
 import ./listing { Gap, Listing }
+import ./merges { Plan }
+import ./proposals { Outcome, Tuning }
 import ./questions { Cost, Question }
 import ./spellings { UsualSpellings, Variants }
 import ./survey { Survey }
@@ -20,6 +22,9 @@ pub data Report {
   not_surveyed: List<Gap>,
   are_questions_made_up: Bool,
   questions: List<Answer>,
+  layouts: List<Alternative>,
+  proposed: Alternative,
+  merge_groups: List<FileSet>,
 }
 
 pub data FileSet { partition: Text, bytes: Int, files: List<Text> }
@@ -29,10 +34,29 @@ pub data Stray { path: Text, bytes: Int, reason: Misfit }
 // What a question costs today. `absent_keys` are those of its keys that no folder has.
 pub data Answer { question: Text, cost: Cost, absent_keys: List<Text> }
 
-pub fn build(found: Listing, surveyed: Survey, given: List<Question>) -> Report {
+// A layout with its small files merged. `costs` has one for each question, and `relative_work` is
+// their work as a fraction of today's, or none if today's is zero.
+pub data Alternative {
+  layout: List<Text>,
+  partitions: Int,
+  files: Int,
+  costs: List<Cost>,
+  relative_work: F64?,
+}
+
+pub fn build(
+  found: Listing,
+  surveyed: Survey,
+  given: List<Question>,
+  tuning: Tuning,
+  chosen: List<Text>?,
+) -> Report {
   spelled = spellings.collect(found.files)
   usual = spelled.usual()
   asked = if given.is_empty() { typical.questions_for(surveyed, usual) } else { given }
+  answers = asked.map(question => answer(question, found.files))
+  work_today = proposals.work(answers.map(each => each.cost), tuning.open_cost)
+  proposal = proposals.propose(surveyed, asked, tuning, chosen)
   Report {
     files: found.files.size,
     bytes: dataset.total_size(found.files),
@@ -47,7 +71,10 @@ pub fn build(found: Listing, surveyed: Survey, given: List<Question>) -> Report 
     hidden: found.hidden,
     not_surveyed: found.gaps,
     are_questions_made_up: given.is_empty(),
-    questions: asked.map(question => answer(question, found.files)),
+    questions: answers,
+    layouts: proposal.outcomes.map(outcome => alternative(outcome, tuning, work_today)),
+    proposed: alternative(proposal.proposed, tuning, work_today),
+    merge_groups: merge_groups(proposal.plan, usual),
   }
 }
 
@@ -72,6 +99,26 @@ fn answer(question: Question, files: [File]) -> Answer {
   keys = Set.of(question.filters.map(filter => filter.key)).keys()
   absent_keys = keys.filter(key => not dataset.has_key(files, key))
   Answer { question: question.text, cost: question.cost(files), absent_keys }
+}
+
+fn alternative(outcome: Outcome, tuning: Tuning, work_today: i128) -> Alternative {
+  work = proposals.work(outcome.costs, tuning.open_cost)
+  Alternative {
+    layout: outcome.layout,
+    partitions: outcome.partitions,
+    files: outcome.files,
+    costs: outcome.costs,
+    relative_work: if work_today == 0 { none } else { F64(work) / F64(work_today) },
+  }
+}
+
+fn merge_groups(plan: Plan, usual: UsualSpellings) -> List<FileSet> {
+  plan.partitions.flat_map(partition => {
+    path = usual.path(partition.place, plan.layout)
+    partition.outputs.filter_map(output => {
+      if output.sources.size > 1 { file_set(path, output.sources) } else { none }
+    })
+  })
 }
 
 pub fn Report.is_consistent(self) -> Bool {

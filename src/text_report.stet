@@ -1,7 +1,8 @@
 // Words a report for people.
 import printf
 import ./page { Page, Row }
-import ./report { Report }
+import ./questions { Cost }
+import ./report { Alternative, Report }
 import ./spellings { Variants }
 
 pub fn render(result: Report, shows_all: Bool) -> Text {
@@ -9,6 +10,9 @@ pub fn render(result: Report, shows_all: Bool) -> Text {
   add_summary(edit out, result)
   add_findings(edit out, result)
   add_questions(edit out, result)
+  add_layouts(edit out, result)
+  add_proposal(edit out, result)
+  add_merge_groups(edit out, result)
   out.text
 }
 
@@ -93,4 +97,80 @@ fn add_questions(edit out: Page, result: Report) {
   for index, answer in result.questions {
     for key in answer.absent_keys { out.line("Q{index + 1}: no folder has the key {key}.") }
   }
+}
+
+// The files and the bytes that the average question opens.
+fn mean_cells(costs: [Cost]) -> Row {
+  if costs.is_empty() { return ["-", "-"] }
+
+  files = costs.sum(cost => F64(cost.files)) / F64(costs.size)
+  bytes = costs.sum(cost => i128(cost.bytes)) / i128(costs.size)
+  [files.to_fixed(1), size(Int(bytes))]
+}
+
+fn layout_row(name: Str, each: Alternative) -> Row {
+  work = if each.relative_work is some(share) { "{(share * 100.0).to_fixed(1)}%" } else { "-" }
+  cells: Row = [name, each.partitions.with_commas(), each.files.with_commas()]
+  cells + mean_cells(each.costs) + [work]
+}
+
+fn add_layouts(edit out: Page, result: Report) {
+  today = Alternative {
+    layout: result.layout,
+    partitions: result.partitions.size,
+    files: result.files,
+    costs: result.questions.map(answer => answer.cost),
+    relative_work: if result.proposed.relative_work is none { none } else { 1.0 },
+  }
+
+  var rows: List<Row> = [
+    ["layout", "partitions", "files", "files/question", "bytes/question", "work"],
+    layout_row("today, unmerged", today),
+  ]
+  for each in result.layouts {
+    var row = layout_row(layout_name(each.layout), each)
+    if each.layout == result.proposed.layout { row.push("proposed") }
+    rows.push(row)
+  }
+
+  out.heading("Layouts, with small files merged")
+  out.table(rows, [:left, :right, :right, :right, :right, :right])
+}
+
+fn add_proposal(edit out: Page, result: Report) {
+  proposed = result.proposed
+  out.heading("Proposed layout: {layout_name(proposed.layout)}")
+  out.line("{counted(result.files, "file")} would become {proposed.files.with_commas()}.")
+  dropped = result.layout.filter(key => not proposed.layout.has(key))
+  if not dropped.is_empty() {
+    out.line(
+      "Before moving any file, make sure that its rows have a column for: {dropped.join(", ")}."
+    )
+  }
+
+  rows: List<Row> = List.filled_by(result.questions.size, index => {
+    ["Q{index + 1}", opened(result.questions[index].cost), "->", opened(proposed.costs[index])]
+  })
+
+  out.table(rows, [])
+}
+
+fn opened(cost: Cost) -> Text { "{counted(cost.files, "file")}, {size(cost.bytes)}" }
+
+fn add_merge_groups(edit out: Page, result: Report) {
+  if result.merge_groups.is_empty() { return }
+
+  groups = result.merge_groups.sorted_by(group => -group.files.size)
+  out.heading("Merge groups, by most files ({groups.size.with_commas()})")
+  for group in out.shown(groups) {
+    out.line(
+      "{folder_name(group.partition)}: {counted(group.files.size, "file")}, {size(group.bytes)}"
+    )
+    if out.shows_all {
+      for path in group.files { out.line("  {path}") }
+    }
+  }
+
+  out.note_omitted(groups)
+  if not out.shows_all { out.line("To see each group's files, add --all.") }
 }
