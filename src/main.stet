@@ -1,6 +1,7 @@
 // tinytables DATASET [OPTIONS]
 import cli
 import io
+import json
 import settings
 import system
 import ./dataset { ByteCount, Reader }
@@ -25,6 +26,7 @@ data Options {
   target: Text = "128MiB",  // the largest size of a merged file
   small: Text?,  // merge only files below this size (default: a quarter of the target)
   open_cost: Text = "4MiB",  // how much could be read in the time that it takes to open a file
+  as_json: Bool,  // print the whole report as JSON
   all: Bool,  // don't shorten long lists
 }
 
@@ -37,7 +39,8 @@ Options is cli.Cli {
   keep as "--keep KEYS",
   target as "--target SIZE",
   small as "--small SIZE",
-  open_cost as "--open-cost SIZE"
+  open_cost as "--open-cost SIZE",
+  as_json as "--json"
 }
 
 // A mistake in the options, in words for the user.
@@ -111,7 +114,13 @@ fn run(options: Options) -> u8 {
   }
 
   result = report.build(found, survey.of(found.files, layout), asked, tuning, kept)
-  io.write_stdout(text_report.render(result, options.all))
+  output = if options.as_json {
+    json.encode(result) + "\n"
+  } else {
+    text_report.render(result, options.all)
+  }
+
+  io.write_stdout(output)
   exit_code(result)
 }
 

@@ -157,6 +157,30 @@ test "--keep and --small change the plan" with scenarios {
   })
 }
 
+test "the JSON report keeps its form" with scenarios {
+  with_dataset([("a=1/x", 1), ("a=01/y", 2), ("z", 4)], () => {
+    expected = [
+      `{"files":3,"bytes":7,"layout":["a"],`,
+      `"partitions":[{"partition":"a=01","bytes":3,"files":["a=01/y","a=1/x"]}],`,
+      `"swapped":[],"key_spellings":[],"value_spellings":[{"key":"a","spellings":[`,
+      `{"text":"01","files":1,"example_folder":"a=01"},`,
+      `{"text":"1","files":1,"example_folder":"a=1"}]}],`,
+      `"strays":[{"path":"z","bytes":4,"reason":"too_shallow"}],"hidden":[],"not_surveyed":[],`,
+      `"are_questions_made_up":false,"questions":[{"question":"a=2",`,
+      `"cost":{"files":1,"bytes":4,"unsure_files":1},"absent_keys":[]}],`,
+      `"layouts":[{"layout":["a"],"partitions":1,"files":2,`,
+      `"costs":[{"files":1,"bytes":4,"unsure_files":1}],"relative_work":1},`,
+      `{"layout":[],"partitions":1,"files":2,`,
+      `"costs":[{"files":2,"bytes":7,"unsure_files":2}],"relative_work":1.75}],`,
+      `"proposed":{"layout":["a"],"partitions":1,"files":2,`,
+      `"costs":[{"files":1,"bytes":4,"unsure_files":1}],"relative_work":1},`,
+      `"merge_groups":[{"partition":"a=01","bytes":3,"files":["a=01/y","a=1/x"]}]}`,
+    ]
+    expect run_command("d -w a=2 --open-cost 0 --json")
+      == CommandResult { exit_code: 1, stdout: expected.join("") + "\n" }
+  })
+}
+
 test "an empty dataset has nothing to report" with scenarios {
   with_dataset([("_SUCCESS", 0)], () => {
     result = run_command(each("d", "d -w a=1", "d --layout a"))

@@ -1,4 +1,5 @@
 // All that a run has to say, as plain data.
+import json { Json }
 import ./dataset { File }
 import ./layouts { Misfit }
 import ./listing { Gap, Listing }
@@ -26,6 +27,8 @@ pub data Report {
   proposed: Alternative,
   merge_groups: List<FileSet>,
 }
+
+pub Report is Json { writes_null = true }
 
 pub data FileSet { partition: Text, bytes: Int, files: List<Text> }
 pub data SwappedFolder { folder: Text, files: Int, partition: Text }
