@@ -1,5 +1,6 @@
 // These tests run the real main on a simulated machine.
 import server/scenarios { CommandResult, run_command, write_file }
+import ./model
 
 // Runs a test's commands on a machine that has files of these sizes in the folder d.
 fn with_dataset(files: [(Text, Size)], scene: fn()) {
@@ -216,5 +217,31 @@ test "the dataset has to be a folder" with scenarios {
   with_dataset([("a", 1)], () => {
     expect run_command("x") == refusal(`"x": no such file or folder`)
     expect run_command("d/a") == refusal(`"d/a": it isn't a folder`)
+  })
+}
+
+table Kept | option: Str {
+  cheapest | ""
+  both     | "--keep season,team"
+  season   | "--keep season"
+  team     | "--keep team"
+  neither  | "--keep ''"
+}
+
+test "the report agrees with a model of the spec" (
+  samples: List<model.Sample>,
+  asked: model.Asked,
+  kept: Kept,
+) with scenarios {
+  files = model.place(samples)
+  with_dataset([("_SUCCESS", 0)], () => {
+    for file in files { write_file("d/{file.path}", "x".repeat(file.size)) }
+    sizes = "--small 100 --target 200 --open-cost 50"
+    output =
+      run_command("d --json --layout season,team -w '{asked.text}' {sizes} {kept.option}").stdout
+    result = json.decode<Report>(output)
+    model.check_partitions(result, files)
+    model.check_cost_today(result, files, asked)
+    model.check_merges(result, files, asked, 100, 200)
   })
 }
