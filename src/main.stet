@@ -19,7 +19,7 @@ import ./text_report
 data Options {
   dataset: cli.File,
   filters: List<Text>,  // a sample question, such as "season=2024 and team in (BOS, LAL)"
-  questions: cli.FileOrDash?,  // a file with a question on each line, or - for standard input
+  questions: cli.FileOrDash?,  // a file with a question on each line
   layout: Text?,  // the keys that it should be split by, as in season,team (default: the commonest)
   exact: List<Text>,  // a key whose values are equal only if they're spelled the same
   keep: Text?,  // plan merges for a layout with these keys (default: the cheapest)

@@ -28,3 +28,35 @@ expect_text err 'no such file or folder'
 
 expect_exit 0 "$PROGRAM" --help
 expect_text out usage
+
+# The dataset may be named through a link, and options may come first.
+ln -s d latest
+printf 'season = 2024\n' > asked
+expect_exit 0 "$PROGRAM" --target 1MiB -q asked latest/
+expect_text out '1 data file, 4 B'
+
+# Neither rows nor anything else is touched: reading the file would bring its access time forward.
+touch -a -d 2001-01-01 d/season=2024/a.parquet
+state() { find d -type f -printf '%p %s %A@ %T@ %C@\n'; }
+before=$(state)
+expect_exit 0 "$PROGRAM" d
+[ "$(state)" = "$before" ]
+
+# Opening the pipe would hang, and following the link would loop.
+mkfifo d/season=2024/pipe
+ln -s .. d/season=2024/loop
+expect_exit 3 timeout 20 "$PROGRAM" d
+expect_text out 'season=2024/loop  a symbolic link'
+expect_text out 'season=2024/pipe  not a regular file'
+
+# Names that aren't UTF-8 stay apart, and a sparse file counts at its full length.
+for byte in '\376' '\377'; do
+  folder=$(printf "raw/team=$byte")
+  mkdir -p "$folder"
+  truncate -s 3G "$folder/a"
+done
+expect_exit 0 "$PROGRAM" raw
+expect_text out '2 data files, 6.0 GiB, 2 partitions'
+
+# A report that can't be written is an error.
+expect_exit 2 sh -c '"$PROGRAM" raw > /dev/full'

@@ -1,0 +1,49 @@
+#!/usr/bin/env python3
+"""Runs the built program on a dataset of 100,000 files, and on one that's very deep."""
+import json
+import os
+import subprocess
+
+
+def survey(*arguments):
+    command = [os.environ["PROGRAM"], "--json", *arguments]
+    return json.loads(subprocess.run(command, check=True, stdout=subprocess.PIPE).stdout)
+
+
+def make_file(path, size, folder=None):
+    file = os.open(path, os.O_CREAT | os.O_WRONLY, dir_fd=folder)
+    os.ftruncate(file, size)
+    os.close(file)
+
+
+paths = []
+for season in range(2015, 2025):
+    for team in range(25):
+        for game in range(40):
+            folder = f"season={season}/team=T{team}/game={game}"
+            os.makedirs(f"wide/{folder}")
+            for part in range(10):
+                paths.append(f"{folder}/{part}.parquet")
+                make_file(f"wide/{paths[-1]}", 10_000)
+
+report = survey("wide", "--where", "season >= 2023 and team = t7")
+assert sorted(path for each in report["partitions"] for path in each["files"]) == sorted(paths)
+assert report["questions"][0]["cost"] == {"files": 800, "bytes": 8_000_000, "unsure_files": 0}
+assert report["proposed"]["layout"] == ["season", "team"]
+assert len(report["merge_groups"]) == 250
+for group in report["merge_groups"]:
+    assert len(group["files"]) == 400
+    assert all(path.startswith(group["partition"] + "/") for path in group["files"])
+
+# This path is longer than the kernel takes in one call, and has too many keys to try every subset.
+os.mkdir("deep")
+folder = os.open("deep", os.O_RDONLY)
+for level in range(100):
+    name = f"key{level}={'v' * 60}"
+    os.mkdir(name, dir_fd=folder)
+    folder = os.open(name, os.O_RDONLY, dir_fd=folder)
+make_file("a", 1, folder)
+make_file("b", 2, folder)
+
+report = survey("deep")
+assert len(report["layout"]) == 100 and report["merge_groups"][0]["bytes"] == 3
