@@ -29,6 +29,9 @@ fn is_hidden(name: [u8]) -> Bool {
 }
 
 pub fn list(top: Path, reader: Reader) -> Listing {
+  // Rows are never read: these calls only list folders and look up metadata.
+  claim never uses files except [io.Folder.open_to_read, file_trees.walk_in, file_trees.metadata_of]
+
   var lister = Lister { reader }
   file_trees.walk_in(io.Folder.open_to_read(top), entry => lister.visit(entry))
   lister.listing
