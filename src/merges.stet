@@ -25,13 +25,17 @@ pub fn plan(files: [File], layout: [Text], sizes: Sizes) -> Plan {
     ) == files.count_of(file)
   }
 
-  var partitions = List<Partition>()
-  for place, members in files.group_by(file => file.folder.place.partition(layout)) {
-    bytes = dataset.total_size(members)
-    partitions.push(Partition { place, outputs: packing.pack(members, sizes), bytes })
+  groups = files.group_by(file => file.folder.place.partition(layout))
+  partitions = groups.entry_list().map(entry => pack_partition(entry.key, entry.value, sizes))
+  prove every file: File {
+    groups.entry_list().sum(entry => entry.value.count_of(file)) == files.count_of(file)
   }
 
   Plan { layout, partitions }
+}
+
+fn pack_partition(place: Place, files: [File], sizes: Sizes) -> Partition {
+  Partition { place, outputs: packing.pack(files, sizes), bytes: dataset.total_size(files) }
 }
 
 pub fn Plan.file_count(self) -> Int { @partitions.sum(partition => partition.outputs.size) }

@@ -39,7 +39,16 @@ pub fn pack(files: [File], sizes: Sizes) -> List<Output> {
   }
 
   var outputs = List<Output>(), group = List<File>(), group_bytes = 0
-  for file in files.sorted_by(file => format_of(file.name)) {
+  by_format = files.sorted_by(file => format_of(file.name))
+  for index, file in by_format {
+    invariant every other: File {
+      outputs.sum(output => output.sources.count_of(other)) + group.count_of(other)
+        == by_format[..index].count_of(other)
+    }
+
+    invariant every output in outputs { is_allowed(output, sizes) }
+    invariant group_bytes == group.sum(each => each.size) and can_merge(group, sizes)
+
     if file.size >= sizes.small {
       outputs.push(Output { sources: [file] })
       continue
