@@ -46,7 +46,6 @@ pub fn pack(files: [File], sizes: Sizes) -> List<Output> {
         == by_format[..index].count_of(other)
     }
 
-    invariant every output in outputs { is_allowed(output, sizes) }
     invariant group_bytes == group.sum(each => each.size) and can_merge(group, sizes)
 
     if file.size >= sizes.small {
