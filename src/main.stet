@@ -120,7 +120,7 @@ fn run(options: Options) -> u8 {
     text_report.render(result, options.all)
   }
 
-  io.write_stdout(output)
+  io.with_stdout(add => add(output))
   exit_code(result)
 }
 

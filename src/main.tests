@@ -245,3 +245,11 @@ test "the report agrees with a model of the spec" (
     model.check_merges(result, files, asked, 100, 200)
   })
 }
+
+test "a reader that goes away ends the tool quietly" with scenarios {
+  with_dataset(untidy, () => {
+    process = scenarios.start_command("d")
+    process.close_output()
+    expect process.wait_for_exit(1m) == 141
+  })
+}
