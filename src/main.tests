@@ -198,6 +198,13 @@ test "a long list is shortened unless --all is given" with scenarios {
   })
 }
 
+test "--all lists the hidden names" with scenarios {
+  with_dataset(untidy, () => {
+    expect run_command("d --all").stdout
+      .contains("Hidden names (1)\n  season=2024/team=BOS/_SUCCESS\n")
+  })
+}
+
 test "an incomplete survey says so, and exits with 3" with scenarios {
   with_dataset(untidy, () => {
     scenarios.main_host().edit_disk(disk => disk.denied = ["d/season=2024"])

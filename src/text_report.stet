@@ -45,7 +45,8 @@ fn add_summary(edit out: Page, result: Report) {
     out.line("No inconsistencies found.")
   }
 
-  out.list("Not surveyed", result.not_surveyed, [], gap => [gap.path, gap.reason])
+  out.list("Not surveyed", result.not_surveyed, [], gap => [folder_name(gap.path), gap.reason])
+  if out.shows_all { out.list("Hidden names", result.hidden, [], path => [path]) }
 
   fullest_first = result.partitions.sorted_by(each => -each.files.size)
   out.list("Partitions, by most files", fullest_first, [:left, :right, :right], each => {
