@@ -19,10 +19,16 @@ pub fn collect(files: [File]) -> Spellings {
   var found = Spellings {}
   for group in dataset.by_folder(files) {
     levels = group[0].folder.levels
-    for level in levels {
-      record(edit found.of_keys.get_or_insert(level.key, Map()), level.key_spelling, group)
-      edit tally = found.of_values.get_or_insert((level.key, level.value), Map())
-      record(edit tally, level.value_spelling, group)
+
+    // A path may repeat a key, and its files still count once for each spelling.
+    for (key, text) in Set.of(levels.map(level => (level.key, level.key_spelling))) {
+      record(edit found.of_keys.get_or_insert(key, Map()), text, group)
+    }
+
+    for (key, value, text) in Set.of(
+      levels.map(level => (level.key, level.value, level.value_spelling))
+    ) {
+      record(edit found.of_values.get_or_insert((key, value), Map()), text, group)
     }
   }
 

@@ -32,3 +32,10 @@ test "a partition is named by the usual spellings" {
   expect sample().usual().path(place, ["team", "game"]) == "team=BOS/game=01"
   expect sample().usual().path(place, ["round"]) == "round=__HIVE_DEFAULT_PARTITION__"
 }
+
+test "a repeated key doesn't count a file twice" {
+  found = collect(samples.files(["a=1/a=1/x", "A=01/x"]))
+  for variants in found.varied_keys() + found.varied_values() {
+    expect variants.spellings.map(spelling => spelling.files) == [1, 1]
+  }
+}
