@@ -8,6 +8,11 @@ pub data Place { bindings: List<Binding> }
 
 // Returns none if the key is unknown.
 pub fn Place.value_of(self, key: Str) -> read Value? {
+  claim (result is none) == @bindings.all(binding => binding.key != key)
+  claim if result is some(value) {
+    @bindings.any(each => each.key == key and each.value == value)
+  }
+
   for binding in @bindings {
     if binding.key == key { return binding.value }
   }

@@ -35,6 +35,15 @@ pub fn Filter.verdict(self, place: Place) -> Verdict {
   // A file whose key is unknown counts as needing to be opened by any filter on that key.
   claim if place.value_of(@key) is none { result == :unsure }
 
+  // A test of equality on a known key rules out just the values that it should.
+  claim if place.value_of(@key) is some(known) {
+    if @test is :one_of(allowed) { (result == :ruled_out) == not allowed.has(known) }
+  }
+
+  claim if place.value_of(@key) is some(known) {
+    if @test is :none_of(excluded) { (result == :ruled_out) == excluded.has(known) }
+  }
+
   value = place.value_of(@key) else return :unsure
   match @test {
     :one_of(allowed) => verdict_of(allowed.has(value))
