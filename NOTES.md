@@ -13,3 +13,21 @@
 5. A merge plan loses no file and uses none twice, and no merged file is above the target size.
 6. The survey never reads my rows or changes my dataset.
 7. If part of my dataset couldn't be surveyed, I'm told.
+
+## Other rules
+- Every regular file is a data file, whatever its extension, unless its name or a folder's starts with `.`, or starts with `_` and has no `=`. Those are counted as hidden.
+- Links inside the dataset aren't followed. They, pipes, devices and whatever can't be read are listed as not surveyed. Mounts are entered, and each name of a hard-linked file counts.
+- A file's size is its length, even if it's sparse. A dataset of 8 EiB or more is refused.
+- Keys ignore case and `%XX` escapes. Folders with no data files are ignored.
+- The layout is the set of keys that most folders have, in its commonest order. Ties go to more files, and then to more keys.
+- A file in a swapped or respelled folder belongs to the partition that its values give, and questions count it there, even though a query engine might miss it.
+- A file is a stray if its path lacks one of the layout's keys, has another or repeats one, or has a name that isn't `key=value`. Filters still use the keys that it has, unless two levels disagree.
+- Files with a null value form a partition of their own. A filter can't ask for null.
+- Numbers are ordered by size and other values as text. A range filter can't order a number against a text, such as `2024` against `2023-24`, so it opens the file as unsure.
+- `20240105` is a number, and isn't equal to the date `2024-01-05`.
+- A made-up question asks for the key's value that has the median number of files.
+- The layouts tried are each run of the top levels, all keys but one, each key alone, the keys that each question uses and those that any does. A tie goes to the layout with more keys.
+- A merge group has two or more files with the same extension, taken in the order of their partitions and names. `csv.gz` counts as one extension. Strays are never merged or moved, and a merged file's size is taken to be the sum of its sources'.
+- A partition is named by the commonest spelling of each key and value.
+- `K`, `KB` and `KiB` all mean 1,024 bytes.
+- In text, control characters and bytes that aren't UTF-8 show as U+FFFD. In JSON, such a byte `b` is the character U+10FE00 + `b`.
