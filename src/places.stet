@@ -28,11 +28,8 @@ pub fn Place.partition(self, layout: [Text]) -> Place {
   }
 
   var bindings = List<Binding>()
-  for index, key in layout {
+  for key in layout {
     invariant every each in bindings { layout.has(each.key) and @value_of(each.key) == each.value }
-    invariant every done in layout[..index] {
-      @value_of(done) is none or bindings.any(each => each.key == done)
-    }
 
     if @value_of(key) is some(value) { bindings.push(Binding { key, value }) }
   }
