@@ -1,7 +1,7 @@
 // Works out which files a question has to open.
 import ./dataset { File }
 import ./places { Place }
-import ./values { Order, Value }
+import ./values { Order, Value, comes_before, have_an_order }
 
 pub table Comparison | symbol: Str {
   at_most            | "<="
@@ -31,17 +31,32 @@ fn verdict_of(passes: Bool) -> Verdict {
   if passes { :wanted } else { :ruled_out }
 }
 
+// Whether the test has an answer for this value. Query engines differ on whether the number 2024
+// is above the text 2023-24.
+pub spec fn settles(test: Test, value: Value) -> Bool {
+  if test is :compare(_, bound) { have_an_order(value, bound) } else { true }
+}
+
+// Whether a row with this value may be wanted. It mustn't call the code that it checks.
+pub spec fn may_pass(test: Test, value: Value) -> Bool {
+  not settles(test, value) or match test {
+    :one_of(allowed) => allowed.has(value)
+    :none_of(excluded) => not excluded.has(value)
+    :compare(:less, bound) => comes_before(value, bound)
+    :compare(:at_most, bound) => comes_before(value, bound) or value == bound
+    :compare(:at_least, bound) => comes_before(bound, value) or value == bound
+    :compare(:greater, bound) => comes_before(bound, value)
+  }
+}
+
 pub fn Filter.verdict(self, place: Place) -> Verdict {
   // A file whose key is unknown counts as needing to be opened by any filter on that key.
   claim if place.value_of(@key) is none { result == :unsure }
 
-  // A test of equality on a known key rules out just the values that it should.
+  // A known key rules out just the values that can't pass.
   claim if place.value_of(@key) is some(known) {
-    if @test is :one_of(allowed) { (result == :ruled_out) == not allowed.has(known) }
-  }
-
-  claim if place.value_of(@key) is some(known) {
-    if @test is :none_of(excluded) { (result == :ruled_out) == excluded.has(known) }
+    (result == :ruled_out) == not may_pass(@test, known)
+      and (result == :unsure) == not settles(@test, known)
   }
 
   value = place.value_of(@key) else return :unsure
@@ -61,6 +76,8 @@ pub fn Question.verdict(self, place: Place) -> Verdict {
     place.value_of(filter.key) is not none and filter.verdict(place) == :ruled_out
   })
 
+  claim (result == :wanted) == @filters.all(filter => filter.verdict(place) == :wanted)
+
   if @filters.any(filter => filter.verdict(place) == :ruled_out) { return :ruled_out }
 
   if @filters.any(filter => filter.verdict(place) == :unsure) { :unsure } else { :wanted }
@@ -68,7 +85,18 @@ pub fn Question.verdict(self, place: Place) -> Verdict {
 
 pub fn Question.uses_key(self, key: Str) -> Bool { @filters.any(filter => filter.key == key) }
 
-pub fn Question.opens(self, place: Place) -> Bool { @verdict(place) != :ruled_out }
+// Whether a row whose keys are as in `row` may be one that the question asks for.
+pub spec fn may_answer(question: Question, row: Place) -> Bool {
+  every filter in question.filters {
+    if row.value_of(filter.key) is some(value) { may_pass(filter.test, value) }
+  }
+}
+
+pub fn Question.opens(self, place: Place) -> Bool {
+  claim result == may_answer(self, place)
+
+  @verdict(place) != :ruled_out
+}
 
 // Whether all that `place` says is true of a row whose keys are as in `row`.
 pub spec fn could_hold(place: Place, row: Place) -> Bool {
@@ -79,7 +107,7 @@ pub spec fn could_hold(place: Place, row: Place) -> Bool {
 
 // A file that could hold a row that's asked for is opened, under today's layout or any other.
 pub proof fn no_answer_is_missed(question: Question, place: Place, row: Place, layout: [Text]) {
-  require could_hold(place, row), question.verdict(row) == :wanted
+  require could_hold(place, row), may_answer(question, row)
 
   claim question.opens(place)
   claim question.opens(place.partition(layout))
@@ -101,6 +129,7 @@ pub fn Cost.add(edit self, verdict: Verdict, files: Int, bytes: Int) {
 pub fn Question.cost(self, files: [File]) -> Cost {
   claim result.files == files.count(file => @opens(file.folder.place))
   claim result.bytes == files.sum(file => if @opens(file.folder.place) { file.size } else { 0 })
+  claim result.unsure_files == files.count(file => @verdict(file.folder.place) == :unsure)
 
   var cost = Cost {}
   for file in files { cost.add(@verdict(file.folder.place), 1, file.size) }

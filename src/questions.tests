@@ -25,6 +25,11 @@ expect verdict_on("game=07/x", :none_of([value("1"), value("7")])) == :ruled_out
 expect verdict_on("game=final/x", :one_of([value("7")])) == :ruled_out
 expect verdict_on("game=final/x", :compare(:less, value("7"))) == :unsure
 
+test "a range never rules out a value that it can't order" {
+  (spelling, bound) = each(("2024", "2023-24"), ("2023-24", "2024"), ("20240105", "2024-01-05"))
+  expect verdict_on("game={spelling}/x", :compare(each(Comparison.all), value(bound))) == :unsure
+}
+
 test "unknown keys are counted, unless another filter rules the file out" {
   files = [
     samples.file("season=2024/team=BOS/a", 1),

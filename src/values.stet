@@ -62,9 +62,24 @@ fn calendar_parts(parts: [Text]) -> List<Text>? {
   parts.map(part => part.pad_start(2, '0'))
 }
 
+pub spec fn have_an_order(left: Value, right: Value) -> Bool {
+  (left is :number(_)) == (right is :number(_))
+}
+
+pub spec fn comes_before(left: Value, right: Value) -> Bool {
+  match (left, right) {
+    (:number(a), :number(b)) => a.is_below(b)
+    (:text(a), :text(b)) => a < b
+    else => false
+  }
+}
+
 // Returns none for a number and a text, which have no order.
 pub fn compare(left: Value, right: Value) -> Order? {
+  claim (result is not none) == have_an_order(left, right)
   claim (result == :same) == (left == right)
+  claim (result == :below) == comes_before(left, right)
+  claim (result == :above) == comes_before(right, left)
 
   if left == right { return :same }
   is_below = match (left, right) {

@@ -55,4 +55,25 @@ test "numbers are ordered by size" (a: i16, b: i16) {
   expect order_of(hundredths(a), hundredths(b)) == expected
 }
 
+// Writes a number of ten-billionths, with some needless zeros at each end.
+fn padded(count: i128, zeros: u8) -> Text {
+  digits = "{count}".trim_prefix("-").pad_start(11, '0')
+  point = digits.size - 10
+  extra = "0".repeat(zeros % 3)
+  "{if count < 0 { "-" } else { "" }}{extra}{digits[..point]}.{digits[point..]}{extra}"
+}
+
+test "long and padded numbers are ordered by size" (a: i128, other: i128, digit: u8, zeros: u8) {
+  // Numbers that are drawn separately seldom share their first digits.
+  b = each(other, -(a / 2), a - a % i128(Int(10).pow(digit % 19)))
+  expected: Order = if a < b { :below } else if a == b { :same } else { :above }
+  expect order_of(padded(a, zeros), padded(b, 0)) == expected
+}
+
+test "dates are ordered by time, however they're spelled" {
+  dates = ["2023-12-31", "2024_1_9", "2024/01/10", "2024-2-1", "2024 10 1", "2025-01-01"]
+  (earlier, later) = (each(0..dates.size), each(0..dates.size))
+  expect (order_of(dates[earlier], dates[later]) == :below) == (earlier < later)
+}
+
 test "any spelling can be read" (spelling: Text) { expect read(spelling) == read(" {spelling} ") }
