@@ -95,6 +95,11 @@ fn read_questions(options: Options, reader: Reader) -> List<Question> {
 }
 
 fn run(options: Options) -> u8 {
+  // Questions and folders are read in the same way, or a filter could miss its own folder.
+  claim every listing.list(_, for_folders) returned _ {
+    every question_syntax.parse(_, for_questions) returned _ { for_questions == for_folders }
+  }
+
   reader = Reader { exact_keys: options.exact.map(key => dataset.read_key(key)) }
   given_layout = read_keys("--layout", options.layout)
   kept = read_keys("--keep", options.keep)

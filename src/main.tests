@@ -74,6 +74,15 @@ test "--layout and --exact override what's inferred" with scenarios {
   })
 }
 
+test "--exact applies to questions as well as to folders" with scenarios {
+  with_dataset([("jersey=0/x", 1), ("jersey=00/x", 2), ("jersey=7/x", 4)], () => {
+    (question, bytes) = each(("jersey=00", 2), ("jersey=0", 1), ("jersey!=00", 5), ("jersey>0", 6))
+    source = each("-w '{question}'", "-q -")
+    output = run_command("d --json --exact Jersey {source}", input: question).stdout
+    expect json.decode<Report>(output).questions[0].cost.bytes == bytes
+  })
+}
+
 test "questions come from options and from a file" with scenarios {
   with_dataset(untidy, () => {
     write_file("asked", "\u{feff}# Weekly\r\n\r\nseason > 2024\r\nplayer = Tatum\r\n")
