@@ -37,7 +37,33 @@ pub fn list(top: Path, reader: Reader) -> Listing {
   lister.listing
 }
 
+// How many files and gaps the report will have.
+spec fn accounted_for(listing: Listing) -> Int { listing.files.size + listing.gaps.size }
+
 fn Lister.visit(edit self, entry: WalkEntry) -> WalkAction {
+  // Only its name makes an entry hidden, and nothing that's been found is forgotten.
+  claim if not is_hidden(entry.name) { @listing.hidden == old @listing.hidden }
+  claim (old @listing.files).is_prefix_of(@listing.files)
+  claim (old @listing.gaps).is_prefix_of(@listing.gaps)
+
+  // The walk goes on into every folder, and any other entry that still exists is a file or a gap.
+  claim if succeeds { result is :enter | :skip }
+  claim if succeeds and entry.event is not :leaving(..) and not is_hidden(entry.name) {
+    if entry.event is :found(:folder) {
+      result is :enter
+    } else {
+      accounted_for(@listing) == accounted_for(old @listing) + 1
+        or file_trees.metadata_of returned none
+    }
+  }
+
+  // Only a regular file is listed as data.
+  claim if @listing.files.size > (old @listing.files).size {
+    any file_trees.metadata_of(_) returned some(metadata) {
+      metadata.kind is :file and @listing.files.last()?.size == metadata.size
+    }
+  }
+
   if entry.event is :leaving(..) { return :skip }
 
   path = system.decode_file_name(entry.relative_path)

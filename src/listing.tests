@@ -1,5 +1,6 @@
 import file_details
-import system { FakeDisk }
+import system { FakeDisk, FileKind }
+import unix
 
 fn disk_with(paths: [Str]) -> FakeDisk {
   var disk = FakeDisk.new()
@@ -41,4 +42,61 @@ test "whichever call fails, no file is missed silently" {
   for path in ["_id=7/w", "a=1/b=2/x", "a=1/z", "top"] {
     expect paths(listing).has(path) or listing.gaps.any(gap => path.starts_with(gap.path))
   }
+}
+
+// Changes what the disk says of the file a=1/z, after its folder has been listed.
+type Disguise = kind(FileKind) | size(Int) | failure(system.FsError)
+
+Disguise is FileInfo {
+  forward stat_of,
+    id_of,
+    open_parent,
+    read_folder,
+    read_names,
+    read_link_in,
+    disk_space,
+    get_attribute,
+    read_attributes,
+    check_access,
+    has_writer_in,
+    real_path_of,
+    take_cause,
+    forget_causes,
+    are_new_files_private
+
+  fn stat(self, at: system.At, follow: Bool) -> FileInfo.stat {
+    answer = FileInfo.stat(at, follow)
+    :ok(metadata) = answer else return answer
+    if not (at is :below(_, name) and name == "z".bytes) { return answer }
+
+    match self {
+      :kind(kind) => :ok(unix.Metadata { ..metadata, kind })
+      :size(size) => :ok(unix.Metadata { ..metadata, size })
+      :failure(reason) => :failed(reason)
+    }
+  }
+}
+
+fn list_with(disguise: Disguise) -> Listing {
+  with FileInfo = disguise { list("d", Reader {}) }
+}
+
+test "whatever isn't a regular file is a gap, and isn't hidden" {
+  listing = list_with(:kind(each(FileKind.all.filter(kind => kind != :file))))
+  expect paths(listing) == ["_id=7/w", "a=1/b=2/x", "top"]
+  expect listing.gaps.map(gap => gap.path) == ["a=1/z"]
+  expect listing.hidden == list("d", Reader {}).hidden
+}
+
+test "a file that can't be looked up is a gap, unless it has been removed" {
+  expect list_with(:failure(:denied)).gaps == [Gap { path: "a=1/z", reason: "access is denied" }]
+
+  listing = list_with(:failure(:missing))
+  expect paths(listing) == ["_id=7/w", "a=1/b=2/x", "top"] and listing.gaps == []
+}
+
+test "a dataset is refused once its sizes reach 8 EiB" {
+  room = Int.max_value() - 12
+  expect dataset.total_size(list_with(:size(room)).files) == Int.max_value()
+  expect list_with(:size(each(room + 1, -1))) fails TooLarge {}
 }

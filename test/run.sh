@@ -45,9 +45,11 @@ expect_exit 0 "$PROGRAM" d
 # Opening the pipe would hang, and following the link would loop.
 mkfifo d/season=2024/pipe
 ln -s .. d/season=2024/loop
+python3 -c 'import socket; socket.socket(socket.AF_UNIX).bind("d/season=2024/sock")'
 expect_exit 3 timeout 20 "$PROGRAM" d
 expect_text out 'season=2024/loop  a symbolic link'
 expect_text out 'season=2024/pipe  not a regular file'
+expect_text out 'season=2024/sock  not a regular file'
 
 # Names that aren't UTF-8 stay apart, and a sparse file counts at its full length.
 for byte in '\376' '\377'; do
