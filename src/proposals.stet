@@ -38,7 +38,13 @@ fn outcome(plan: merges.Plan, strays: [File], asked: [Question]) -> Outcome {
 }
 
 // The work of asking every question once, in bytes.
+pub spec fn exact_work(costs: [Cost], open_cost: Int) -> Int {
+  costs.sum(cost => cost.bytes + cost.files * open_cost)
+}
+
 pub fn work(costs: [Cost], open_cost: ByteCount) -> i128 {
+  claim result == exact_work(costs, open_cost)
+
   costs.sum(cost => i128(cost.bytes) + i128(cost.files) * i128(open_cost))
 }
 
@@ -47,7 +53,7 @@ pub fn cheapest(outcomes: [Outcome], open_cost: ByteCount) -> Outcome {
   require not outcomes.is_empty()
   claim outcomes.has(result)
   claim every other in outcomes {
-    work(result.costs, open_cost) <= work(other.costs, open_cost)
+    exact_work(result.costs, open_cost) <= exact_work(other.costs, open_cost)
   }
 
   outcomes.min_by(each => work(each.costs, open_cost)) else panic("there are no outcomes")

@@ -16,22 +16,30 @@ test "in a deep layout, the keys that questions use are tried" {
 }
 
 // Two seasons of twenty games, each with one file.
-fn proposed_keys(file_size: Size, question: Str, chosen: List<Text>? = none) -> Text {
+fn proposed_keys(file_size: Size, asked: [Str], chosen: List<Text>? = none) -> Text {
   files = List.filled_by(40, index => samples.file("s={index / 20}/g={index % 20}/x", file_size))
   tuning = Tuning { sizes: Sizes { small: 100, target: 400 }, open_cost: 50 }
-  proposal = propose(survey.of(files, ["s", "g"]), ask([question]), tuning, chosen)
+  proposal = propose(survey.of(files, ["s", "g"]), ask(asked), tuning, chosen)
   expect proposal.outcomes.has(proposal.proposed)
   proposal.plan.layout.join("")
 }
 
 test "a key is dropped when its files are tiny and no question needs it" {
-  expect proposed_keys(10, "s=1") == "s"
-  expect proposed_keys(10, "g=1") == "g"
-  expect proposed_keys(10, "s=1 and g=1") == "sg"
+  expect proposed_keys(10, ["s=1"]) == "s"
+  expect proposed_keys(10, ["g=1"]) == "g"
+  expect proposed_keys(10, ["s=1 and g=1"]) == "sg"
 }
 
-test "a layout is left alone if nothing is gained" { expect proposed_keys(100, "s=1") == "sg" }
+test "every question counts toward the choice" {
+  // Asking for a season takes 250 under s and 1,400 under g. Asking for a game takes 500 and 70.
+  expect proposed_keys(10, each(["s=1", "g=1"], ["g=1", "s=1"])) == "s"
+  expect proposed_keys(10, ["s=1", "g=1", "g=2", "g=3", "g=4", "g=5"]) == "g"
+}
+
+expect work([Cost { files: 1, bytes: 2 }, Cost { files: 30, bytes: 40 }], 1000) == 31_042
+
+test "a layout is left alone if nothing is gained" { expect proposed_keys(100, ["s=1"]) == "sg" }
 
 test "the user's choice overrides the cheapest" {
-  expect proposed_keys(10, "s=1", ["g", "s"]) == "gs"
+  expect proposed_keys(10, ["s=1"], ["g", "s"]) == "gs"
 }
