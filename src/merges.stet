@@ -1,12 +1,24 @@
 // Plans how a dataset would look in another layout, with its small files merged.
+part proofs/merges
+
 import ./dataset { File }
 import ./packing { Output, Sizes }
 import ./places { Place }
-import ./questions { Cost, Question }
+import ./questions { Cost, Question, if_opened }
 
 pub data Partition { place: Place, outputs: List<Output>, bytes: Int }
 
 pub data Plan { layout: List<Text>, partitions: List<Partition> }
+
+// The files that a layout puts in one partition.
+pub spec fn files_in(files: [File], layout: [Text], place: Place) -> [File] {
+  files.filter(file => file.folder.place.partition(layout) == place)
+}
+
+// The bytes that a question reads, once the files have been moved into a layout.
+pub spec fn bytes_opened(question: Question, files: [File], layout: [Text]) -> Int {
+  files.sum(file => if_opened(question, file.folder.place.partition(layout), file.size))
+}
 
 pub fn plan(files: [File], layout: [Text], sizes: Sizes) -> Plan {
   // A merge group never crosses partitions of the proposed layout.
@@ -25,16 +37,52 @@ pub fn plan(files: [File], layout: [Text], sizes: Sizes) -> Plan {
     ) == files.count_of(file)
   }
 
+  // Each partition comes up once, has files, and counts their bytes.
+  claim every partition in result.partitions {
+    result.partitions.count(other => other.place == partition.place) == 1
+  }
+
+  claim every partition in result.partitions { partition.outputs.size > 0 }
+  claim every partition in result.partitions {
+    partition.bytes == files_in(files, layout, partition.place).sum(file => file.size)
+  }
+
+  claim every question: Question {
+    result.partitions.sum(each => if_opened(question, each.place, each.bytes))
+      == bytes_opened(question, files, layout)
+  }
+
   groups = files.group_by(file => file.folder.place.partition(layout))
   partitions = groups.entry_list().map(entry => pack_partition(entry.key, entry.value, sizes))
   prove every file: File {
     groups.entry_list().sum(entry => entry.value.count_of(file)) == files.count_of(file)
   }
 
+  spec entries = groups.entry_list()
+  prove partitions.size == entries.size and every i in 0..entries.size {
+    partitions[i].place == entries[i].key
+      and partitions[i].bytes == entries[i].value.sum(file => file.size)
+  }
+
+  prove every question: Question {
+    partitions.sum(each => if_opened(question, each.place, each.bytes))
+      == bytes_opened(question, files, layout)
+  } by {
+    opened_by_groups(question, files, layout, groups)
+    sums_by_index(
+      partitions,
+      each => if_opened(question, each.place, each.bytes),
+      entries,
+      entry => if_opened(question, entry.key, entry.value.sum(file => file.size)),
+    )
+  }
+
   Plan { layout, partitions }
 }
 
 fn pack_partition(place: Place, files: [File], sizes: Sizes) -> Partition {
+  claim if files.size > 0 { result.outputs.size > 0 }
+
   Partition { place, outputs: packing.pack(files, sizes), bytes: dataset.total_size(files) }
 }
 
@@ -43,8 +91,11 @@ pub fn Plan.file_count(self) -> Int { @partitions.sum(partition => partition.out
 // What a question would cost afterward. Strays stay where they are.
 pub fn Plan.cost(self, question: Question, strays: [File]) -> Cost {
   claim result.files
-    == strays.count(file => question.opens(file.folder.place))
-      + @partitions.sum(each => if question.opens(each.place) { each.outputs.size } else { 0 })
+    == strays.sum(file => if_opened(question, file.folder.place, 1))
+      + @partitions.sum(each => if_opened(question, each.place, each.outputs.size))
+  claim result.bytes
+    == strays.sum(file => if_opened(question, file.folder.place, file.size))
+      + @partitions.sum(each => if_opened(question, each.place, each.bytes))
 
   var cost = question.cost(strays)
   for partition in @partitions {

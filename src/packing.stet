@@ -33,6 +33,7 @@ pub fn pack(files: [File], sizes: Sizes) -> List<Output> {
     result.sum(output => output.sources.count_of(file)) == files.count_of(file)
   }
 
+  claim result.is_empty() == files.is_empty()
   claim every output in result { is_allowed(output, sizes) }
   claim every output in result {
     every file in output.sources { files.has(file) }

@@ -76,6 +76,7 @@ pub fn Question.verdict(self, place: Place) -> Verdict {
     place.value_of(filter.key) is not none and filter.verdict(place) == :ruled_out
   })
 
+  claim (result != :ruled_out) == may_answer(self, place)
   claim (result == :wanted) == @filters.all(filter => filter.verdict(place) == :wanted)
 
   if @filters.any(filter => filter.verdict(place) == :ruled_out) { return :ruled_out }
@@ -87,6 +88,8 @@ pub fn Question.uses_key(self, key: Str) -> Bool { @filters.any(filter => filter
 
 // Whether a row whose keys are as in `row` may be one that the question asks for.
 pub spec fn may_answer(question: Question, row: Place) -> Bool {
+  opaque
+
   every filter in question.filters {
     if row.value_of(filter.key) is some(value) { may_pass(filter.test, value) }
   }
@@ -116,6 +119,11 @@ pub proof fn no_answer_is_missed(question: Question, place: Place, row: Place, l
 // What a question has to open. `unsure_files` are among `files`.
 pub data Cost { files: Int = 0, bytes: Int = 0, unsure_files: Int = 0 }
 
+// An amount that's only counted if the place may hold an answer.
+pub spec fn if_opened(question: Question, place: Place, amount: Int) -> Int {
+  if may_answer(question, place) { amount } else { 0 }
+}
+
 // Counts some files that all get the same verdict.
 pub fn Cost.add(edit self, verdict: Verdict, files: Int, bytes: Int) {
   if verdict == :ruled_out { return }
@@ -127,8 +135,8 @@ pub fn Cost.add(edit self, verdict: Verdict, files: Int, bytes: Int) {
 
 // The cost of reading the files where they are now.
 pub fn Question.cost(self, files: [File]) -> Cost {
-  claim result.files == files.count(file => @opens(file.folder.place))
-  claim result.bytes == files.sum(file => if @opens(file.folder.place) { file.size } else { 0 })
+  claim result.files == files.sum(file => if_opened(self, file.folder.place, 1))
+  claim result.bytes == files.sum(file => if_opened(self, file.folder.place, file.size))
   claim result.unsure_files == files.count(file => @verdict(file.folder.place) == :unsure)
 
   var cost = Cost {}

@@ -1,0 +1,42 @@
+// Lemmas for adding up a plan's bytes a partition at a time.
+part of merges
+
+proof fn sums_by_index<A: Exact, B: Exact>(a: [A], f: fn(A) -> Int, b: [B], g: fn(B) -> Int) {
+  require a.size == b.size, every i in 0..a.size { f(a[i]) == g(b[i]) }
+
+  claim a.sum(f) == b.sum(g)
+}
+
+proof fn opened_by_groups(
+  question: Question,
+  files: [File],
+  layout: [Text],
+  groups: Map<Place, List<File>>,
+) {
+  require every file in files { groups.has(file.folder.place.partition(layout)) }
+  require every place, group in groups { identical(group, files_in(files, layout, place)) }
+
+  claim groups.entry_list()
+      .sum(entry => if_opened(question, entry.key, entry.value.sum(file => file.size)))
+    == bytes_opened(question, files, layout)
+
+  sum_by_groups(
+    files,
+    file => file.folder.place.partition(layout),
+    groups,
+    file => if_opened(question, file.folder.place.partition(layout), file.size),
+  )
+  prove every entry in groups.entry_list() {
+    bytes_opened(question, entry.value, layout)
+      == if_opened(question, entry.key, entry.value.sum(file => file.size))
+  } by {
+    opened_together(question, entry.value, layout, entry.key)
+  }
+}
+
+proof fn opened_together(question: Question, files: [File], layout: [Text], place: Place) {
+  require every file in files { file.folder.place.partition(layout) == place }
+
+  claim bytes_opened(question, files, layout)
+    == if_opened(question, place, files.sum(file => file.size))
+}
