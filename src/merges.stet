@@ -16,26 +16,33 @@ pub spec fn files_in(files: [File], layout: [Text], place: Place) -> [File] {
 }
 
 // The bytes that a question reads, once the files have been moved into a layout.
-pub spec fn bytes_opened(question: Question, files: [File], layout: [Text]) -> Int {
+pub spec fn bytes_opened_in(question: Question, files: [File], layout: [Text]) -> Int {
   files.sum(file => if_opened(question, file.folder.place.partition(layout), file.size))
 }
 
-pub fn plan(files: [File], layout: [Text], sizes: Sizes) -> Plan {
-  // A merge group never crosses partitions of the proposed layout.
-  claim result.layout == layout
-  claim every partition in result.partitions {
+// A merge group never crosses partitions of the plan's layout, and keeps to the sizes.
+pub spec fn has_valid_groups(plan: Plan, sizes: Sizes) -> Bool {
+  every partition in plan.partitions {
     every output in partition.outputs {
-      packing.is_allowed(output, sizes)
-        and every file in output.sources { file.folder.place.partition(layout) == partition.place }
+      packing.is_allowed(output, sizes) and every file in output.sources {
+        file.folder.place.partition(plan.layout) == partition.place
+      }
     }
   }
+}
 
-  // No file is lost or used twice.
-  claim every file: File {
-    result.partitions.sum(
-      partition => partition.outputs.sum(output => output.sources.count_of(file))
-    ) == files.count_of(file)
+// No file is lost or used twice.
+pub spec fn uses_each_once(plan: Plan, files: [File]) -> Bool {
+  every file: File {
+    plan.partitions.sum(partition => partition.outputs.sum(output => output.sources.count_of(file)))
+      == files.count_of(file)
   }
+}
+
+pub fn plan(files: [File], layout: [Text], sizes: Sizes) -> Plan {
+  claim result.layout == layout
+  claim has_valid_groups(result, sizes)
+  claim uses_each_once(result, files)
 
   // Each partition comes up once, has files, and counts their bytes.
   claim every partition in result.partitions {
@@ -49,7 +56,7 @@ pub fn plan(files: [File], layout: [Text], sizes: Sizes) -> Plan {
 
   claim every question: Question {
     result.partitions.sum(each => if_opened(question, each.place, each.bytes))
-      == bytes_opened(question, files, layout)
+      == bytes_opened_in(question, files, layout)
   }
 
   groups = files.group_by(file => file.folder.place.partition(layout))
@@ -66,7 +73,7 @@ pub fn plan(files: [File], layout: [Text], sizes: Sizes) -> Plan {
 
   prove every question: Question {
     partitions.sum(each => if_opened(question, each.place, each.bytes))
-      == bytes_opened(question, files, layout)
+      == bytes_opened_in(question, files, layout)
   } by {
     opened_by_groups(question, files, layout, groups)
     sums_by_index(
@@ -86,15 +93,18 @@ fn pack_partition(place: Place, files: [File], sizes: Sizes) -> Partition {
   Partition { place, outputs: packing.pack(files, sizes), bytes: dataset.total_size(files) }
 }
 
+// The files that a question opens once the plan has been carried out.
+pub spec fn outputs_opened(question: Question, plan: Plan) -> Int {
+  plan.partitions.sum(each => if_opened(question, each.place, each.outputs.size))
+}
+
 pub fn Plan.file_count(self) -> Int { @partitions.sum(partition => partition.outputs.size) }
 
 // What a question would cost afterward. Strays stay where they are.
 pub fn Plan.cost(self, question: Question, strays: [File]) -> Cost {
-  claim result.files
-    == strays.sum(file => if_opened(question, file.folder.place, 1))
-      + @partitions.sum(each => if_opened(question, each.place, each.outputs.size))
+  claim result.files == questions.files_opened(question, strays) + outputs_opened(question, self)
   claim result.bytes
-    == strays.sum(file => if_opened(question, file.folder.place, file.size))
+    == questions.bytes_opened(question, strays)
       + @partitions.sum(each => if_opened(question, each.place, each.bytes))
 
   var cost = question.cost(strays)

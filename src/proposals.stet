@@ -1,9 +1,9 @@
 // Compares a dataset's layout with coarser ones.
 import ./dataset { ByteCount, File }
-import ./merges
+import ./merges { Plan }
 import ./packing { Sizes }
 import ./questions { Cost, Question }
-import ./survey { Survey }
+import ./survey { Survey, members_of }
 
 // `open_cost` is how many bytes could be read in the time that it takes to open a file.
 pub data Tuning { sizes: Sizes, open_cost: ByteCount }
@@ -15,8 +15,11 @@ pub data Outcome { layout: List<Text>, partitions: Int, files: Int, costs: List<
 // Returns the layout itself, and then coarser ones: each run of its top levels, all keys but one,
 // each key alone, and the keys that the questions use. There are too many subsets to try them all.
 pub fn candidates(layout: [Text], asked: [Question]) -> List<List<Text>> {
+  claim result.has(layout)
+
   var found = Set<List<Text>>()
-  for depth in reverse 0..=layout.size { _ = found.add(copy layout[..depth]) }
+  _ = found.add(layout)
+  for depth in reverse 0..layout.size { _ = found.add(copy layout[..depth]) }
   for key in layout {
     _ = found.add(layout.filter(other => other != key))
     _ = found.add([key])
@@ -25,10 +28,45 @@ pub fn candidates(layout: [Text], asked: [Question]) -> List<List<Text>> {
   _ = found.add(layout.filter(key => asked.any(question => question.uses_key(key))))
   for question in asked { _ = found.add(layout.filter(key => question.uses_key(key))) }
 
+  prove found.has(layout)
+  prove found.keys().has(layout)
   found.keys().sorted_by(keys => -keys.size)
 }
 
-fn outcome(plan: merges.Plan, strays: [File], asked: [Question]) -> Outcome {
+// The outcome's figures are those of carrying out the plan, which is one for these members.
+pub spec fn measures(
+  figures: Outcome,
+  plan: Plan,
+  members: [File],
+  strays: [File],
+  asked: [Question],
+) -> Bool {
+  figures.layout == plan.layout
+    and figures.partitions == plan.partitions.size
+    and figures.files == strays.size + plan.partitions.sum(each => each.outputs.size)
+    and figures.costs.size == asked.size
+    and every i, question in asked {
+      figures.costs[i].files
+          == questions.files_opened(question, strays) + merges.outputs_opened(question, plan)
+        and figures.costs[i].bytes
+          == questions.bytes_opened(question, strays)
+            + merges.bytes_opened_in(question, members, plan.layout)
+    }
+}
+
+pub spec fn is_sound(
+  figures: Outcome,
+  plan: Plan,
+  surveyed: Survey,
+  asked: [Question],
+  sizes: Sizes,
+) -> Bool {
+  merges.has_valid_groups(plan, sizes)
+    and merges.uses_each_once(plan, members_of(surveyed))
+    and measures(figures, plan, members_of(surveyed), surveyed.strays, asked)
+}
+
+fn outcome(plan: Plan, strays: [File], asked: [Question]) -> Outcome {
   Outcome {
     layout: plan.layout,
     partitions: plan.partitions.size,
@@ -60,7 +98,7 @@ pub fn cheapest(outcomes: [Outcome], open_cost: ByteCount) -> Outcome {
 }
 
 // `outcomes` has one for each layout that was tried, and `plan` is for the proposed one.
-pub data Proposal { outcomes: List<Outcome>, proposed: Outcome, plan: merges.Plan }
+pub data Proposal { outcomes: List<Outcome>, proposed: Outcome, plan: Plan }
 
 // Proposes the cheapest layout, unless the user has chosen one.
 pub fn propose(
@@ -69,6 +107,21 @@ pub fn propose(
   tuning: Tuning,
   chosen: List<Text>?,
 ) -> Proposal {
+  claim is_sound(result.proposed, result.plan, surveyed, asked, tuning.sizes)
+  claim every each in result.outcomes {
+    any plan: Plan { is_sound(each, plan, surveyed, asked, tuning.sizes) }
+  }
+
+  claim result.outcomes.has(result.proposed)
+  claim result.outcomes.any(each => each.layout == surveyed.layout)
+  claim if chosen is some(keys) { result.proposed.layout == keys }
+  claim if chosen is none {
+    every other in result.outcomes {
+      exact_work(result.proposed.costs, tuning.open_cost)
+        <= exact_work(other.costs, tuning.open_cost)
+    }
+  }
+
   members = surveyed.members()
   var tried = candidates(surveyed.layout, asked)
   if chosen is some(layout) { tried.push_unique(layout) }

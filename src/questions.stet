@@ -124,6 +124,14 @@ pub spec fn if_opened(question: Question, place: Place, amount: Int) -> Int {
   if may_answer(question, place) { amount } else { 0 }
 }
 
+pub spec fn files_opened(question: Question, files: [File]) -> Int {
+  files.sum(file => if_opened(question, file.folder.place, 1))
+}
+
+pub spec fn bytes_opened(question: Question, files: [File]) -> Int {
+  files.sum(file => if_opened(question, file.folder.place, file.size))
+}
+
 // Counts some files that all get the same verdict.
 pub fn Cost.add(edit self, verdict: Verdict, files: Int, bytes: Int) {
   if verdict == :ruled_out { return }
@@ -135,8 +143,8 @@ pub fn Cost.add(edit self, verdict: Verdict, files: Int, bytes: Int) {
 
 // The cost of reading the files where they are now.
 pub fn Question.cost(self, files: [File]) -> Cost {
-  claim result.files == files.sum(file => if_opened(self, file.folder.place, 1))
-  claim result.bytes == files.sum(file => if_opened(self, file.folder.place, file.size))
+  claim result.files == files_opened(self, files)
+  claim result.bytes == bytes_opened(self, files)
   claim result.unsure_files == files.count(file => @verdict(file.folder.place) == :unsure)
 
   var cost = Cost {}

@@ -5,7 +5,13 @@ import ./places { Place }
 
 pub data Survey { layout: List<Text>, partitions: Map<Place, List<File>>, strays: List<File> }
 
+pub spec fn is_stray(file: File, layout: [Text]) -> Bool {
+  layouts.fit(file.folder.value, layout) is :stray(_)
+}
+
 pub fn of(files: [File], layout: [Text]) -> Survey {
+  claim result.layout == layout
+
   // Every data file belongs to exactly one partition or appears among the strays.
   claim every file: File {
     result.partitions.values().sum(members => members.count_of(file)) + result.strays.count_of(file)
@@ -13,11 +19,10 @@ pub fn of(files: [File], layout: [Text]) -> Survey {
   }
 
   // It's a stray just if it doesn't fit the layout, and otherwise its folder decides its partition.
-  claim every file in result.strays { layouts.fit(file.folder.value, layout) is :stray(_) }
+  claim identical(result.strays, files.filter(file => is_stray(file, layout)))
   claim every partition, members in result.partitions {
     every file in members {
-      layouts.fit(file.folder.value, layout) is not :stray(_)
-        and file.folder.place.partition(layout) == partition
+      not is_stray(file, layout) and file.folder.place.partition(layout) == partition
     }
   }
 
@@ -33,8 +38,31 @@ pub fn of(files: [File], layout: [Text]) -> Survey {
   Survey { layout, partitions, strays }
 }
 
-// Returns the files that are in a partition.
-pub fn Survey.members(self) -> List<File> { @partitions.values().flat_map(files => files) }
+// The files that are in a partition.
+pub spec fn members_of(surveyed: Survey) -> [File] {
+  claim every file: File {
+    result.count_of(file) == surveyed.partitions.values().sum(members => members.count_of(file))
+  } by {
+    count_in_pieces(surveyed.partitions.values(), file)
+  }
+
+  surveyed.partitions.values().flat_map(files => files)
+}
+
+proof fn count_in_pieces(pieces: [List<File>], file: File) {
+  claim pieces.flat_map(piece => piece).count_of(file) == pieces.sum(piece => piece.count_of(file))
+
+  if pieces.size > 0 {
+    count_in_pieces(pieces[..pieces.size - 1], file)
+    flat_map_join(pieces[..pieces.size - 1], [pieces[pieces.size - 1]], piece => piece)
+  }
+}
+
+pub fn Survey.members(self) -> List<File> {
+  claim identical(result, members_of(self))
+
+  @partitions.values().flat_map(files => files)
+}
 
 // Returns the files whose folders have the layout's keys in another order.
 pub fn Survey.swapped(self) -> List<File> {

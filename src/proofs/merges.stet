@@ -18,7 +18,7 @@ proof fn opened_by_groups(
 
   claim groups.entry_list()
       .sum(entry => if_opened(question, entry.key, entry.value.sum(file => file.size)))
-    == bytes_opened(question, files, layout)
+    == bytes_opened_in(question, files, layout)
 
   sum_by_groups(
     files,
@@ -27,7 +27,7 @@ proof fn opened_by_groups(
     file => if_opened(question, file.folder.place.partition(layout), file.size),
   )
   prove every entry in groups.entry_list() {
-    bytes_opened(question, entry.value, layout)
+    bytes_opened_in(question, entry.value, layout)
       == if_opened(question, entry.key, entry.value.sum(file => file.size))
   } by {
     opened_together(question, entry.value, layout, entry.key)
@@ -37,6 +37,6 @@ proof fn opened_by_groups(
 proof fn opened_together(question: Question, files: [File], layout: [Text], place: Place) {
   require every file in files { file.folder.place.partition(layout) == place }
 
-  claim bytes_opened(question, files, layout)
+  claim bytes_opened_in(question, files, layout)
     == if_opened(question, place, files.sum(file => file.size))
 }
