@@ -22,7 +22,17 @@ pub data DataFile { folder: Frozen<Folder>, name: Text, size: ByteCount }
 // Partitions and merge plans all refer to the same files, which can number millions.
 pub type File = Frozen<DataFile>
 
+pub spec fn path_of(file: DataFile) -> [u8] {
+  if file.folder.path.is_empty() {
+    file.name.bytes
+  } else {
+    file.folder.path.bytes + ['/'] + file.name.bytes
+  }
+}
+
 pub fn DataFile.path(self) -> Text {
+  claim result.bytes == path_of(self)
+
   if @folder.path.is_empty() { @name } else { "{@folder.path}/{@name}" }
 }
 

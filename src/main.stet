@@ -12,7 +12,6 @@ import ./proposals { Tuning }
 import ./question_syntax
 import ./questions { Question }
 import ./report { Report }
-import ./survey
 import ./text_report
 
 // Surveys a dataset that's split into key=value folders.
@@ -118,7 +117,7 @@ fn run(options: Options) -> u8 {
     fail Mistake { message: "--keep: the layout doesn't have the key {key}" }
   }
 
-  result = report.build(found, survey.of(found.files, layout), asked, tuning, kept)
+  result = report.build(found, layout, asked, tuning, kept)
   output = if options.as_json {
     json.encode(result) + "\n"
   } else {

@@ -4,6 +4,7 @@ part proofs/merges
 import ./dataset { File }
 import ./packing { Output, Sizes }
 import ./places { Place }
+import ./proofs/sums { sums_by_index }
 import ./questions { Cost, Question, if_opened }
 
 pub data Partition { place: Place, outputs: List<Output>, bytes: Int }

@@ -1,11 +1,15 @@
 // All that a run has to say, as plain data.
+part proofs/report
+
 import json { Json }
 import ./dataset { File }
 import ./layouts { Misfit }
 import ./listing { Gap, Listing }
 import ./merges { Plan }
+import ./proofs/sums { sums_by_index }
 import ./proposals { Outcome, Tuning }
 import ./questions { Cost, Question }
+import ./report_rules { are_members, count_with_path, share_a_partition, shows }
 import ./spellings { UsualSpellings, Variants }
 import ./survey { Survey }
 import ./typical
@@ -49,28 +53,65 @@ pub data Alternative {
 
 pub fn build(
   found: Listing,
-  surveyed: Survey,
+  layout: [Text],
   given: List<Question>,
   tuning: Tuning,
   chosen: List<Text>?,
 ) -> Report {
+  claim result.layout == layout and result.not_surveyed == found.gaps
+  claim result.files == found.files.size and result.bytes == found.files.sum(file => file.size)
+
+  // Every data file belongs to exactly one partition or appears among the strays.
+  claim every path: Text {
+    result.partitions.sum(partition => partition.files.count_of(path))
+        + result.strays.count(each => each.path == path)
+      == count_with_path(found.files, path)
+  }
+
+  claim result.strays.size == found.files.count(file => survey.is_stray(file, layout))
+  claim every partition in result.partitions {
+    any files: List<File> {
+      shows(partition, files)
+        and are_members(files, found.files, layout)
+        and share_a_partition(files, layout)
+    }
+  }
+
+  // A question counts every file that may hold an answer, whether or not it's a stray.
+  claim given.is_empty() or result.questions.size == given.size
+  claim every i, question in given {
+    result.questions[i].cost.files == questions.files_opened(question, found.files)
+      and result.questions[i].cost.bytes == questions.bytes_opened(question, found.files)
+  }
+
+  surveyed = survey.of(found.files, layout)
   spelled = spellings.collect(found.files)
   usual = spelled.usual()
   asked = if given.is_empty() { typical.questions_for(surveyed, usual) } else { given }
   answers = asked.map(question => answer(question, found.files))
   work_today = proposals.work(answers.map(each => each.cost), tuning.open_cost)
   proposal = proposals.propose(surveyed, asked, tuning, chosen)
+  prove every path: Text {
+    surveyed.partitions.values().sum(files => count_with_path(files, path))
+        + count_with_path(surveyed.strays, path)
+      == count_with_path(found.files, path)
+  } by {
+    survey.totals_split(
+      surveyed,
+      found.files,
+      file => if dataset.path_of(file.value) == path.bytes { 1 } else { 0 },
+    )
+  }
+
   Report {
     files: found.files.size,
     bytes: dataset.total_size(found.files),
     layout: surveyed.layout,
-    partitions: surveyed.partitions.map((partition, files) => {
-      file_set(usual.path(partition, surveyed.layout), files)
-    }),
+    partitions: partition_sets(surveyed, usual),
     swapped: swapped_folders(surveyed, usual),
     key_spellings: spelled.varied_keys(),
     value_spellings: spelled.varied_values(),
-    strays: surveyed.strays.map(file => stray(file, surveyed.layout)),
+    strays: stray_list(surveyed),
     hidden: found.hidden,
     not_surveyed: found.gaps,
     are_questions_made_up: given.is_empty(),
@@ -81,7 +122,47 @@ pub fn build(
   }
 }
 
+fn partition_sets(surveyed: Survey, usual: UsualSpellings) -> List<FileSet> {
+  claim result.size == surveyed.partitions.size
+  claim every i, set in result { shows(set, surveyed.partitions.values()[i]) }
+  claim every path: Text {
+    result.sum(set => set.files.count_of(path))
+      == surveyed.partitions.values().sum(files => count_with_path(files, path))
+  } by {
+    sums_by_index(
+      result,
+      set => set.files.count_of(path),
+      surveyed.partitions.values(),
+      files => count_with_path(files, path),
+    )
+  }
+
+  surveyed.partitions.map((partition, files) => {
+    file_set(usual.path(partition, surveyed.layout), files)
+  })
+}
+
+fn stray_list(surveyed: Survey) -> List<Stray> {
+  claim every path: Text {
+    result.count(each => each.path == path) == count_with_path(surveyed.strays, path)
+  } by {
+    sums_by_index(
+      result,
+      each => if each.path == path { 1 } else { 0 },
+      surveyed.strays,
+      file => if dataset.path_of(file.value) == path.bytes { 1 } else { 0 },
+    )
+  }
+
+  surveyed.strays.map(file => stray(file, surveyed.layout))
+}
+
 fn file_set(partition: Str, files: [File]) -> FileSet {
+  claim shows(result, files)
+  claim every path: Text { result.files.count_of(path) == count_with_path(files, path) } by {
+    paths_are_counted(result, files, path)
+  }
+
   FileSet { partition, bytes: dataset.total_size(files), files: files.map(file => file.path()) }
 }
 

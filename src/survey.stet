@@ -9,22 +9,31 @@ pub spec fn is_stray(file: File, layout: [Text]) -> Bool {
   layouts.fit(file.folder.value, layout) is :stray(_)
 }
 
-pub fn of(files: [File], layout: [Text]) -> Survey {
-  claim result.layout == layout
-
-  // Every data file belongs to exactly one partition or appears among the strays.
-  claim every file: File {
-    result.partitions.values().sum(members => members.count_of(file)) + result.strays.count_of(file)
+// Every data file belongs to exactly one partition or appears among the strays.
+pub spec fn places_each_once(surveyed: Survey, files: [File]) -> Bool {
+  every file: File {
+    surveyed.partitions.values().sum(members => members.count_of(file))
+        + surveyed.strays.count_of(file)
       == files.count_of(file)
   }
+}
 
-  // It's a stray just if it doesn't fit the layout, and otherwise its folder decides its partition.
-  claim identical(result.strays, files.filter(file => is_stray(file, layout)))
-  claim every partition, members in result.partitions {
-    every file in members {
-      not is_stray(file, layout) and file.folder.place.partition(layout) == partition
+// It's a stray just if it doesn't fit the layout, and otherwise its folder decides its partition.
+pub spec fn places_by_folder(surveyed: Survey, files: [File]) -> Bool {
+  identical(surveyed.strays, files.filter(file => is_stray(file, surveyed.layout)))
+    and every partition, members in surveyed.partitions {
+      every file in members {
+        files.has(file)
+          and not is_stray(file, surveyed.layout)
+          and file.folder.place.partition(surveyed.layout) == partition
+      }
     }
-  }
+}
+
+pub fn of(files: [File], layout: [Text]) -> Survey {
+  claim result.layout == layout
+  claim places_each_once(result, files)
+  claim places_by_folder(result, files)
 
   var partitions = Map<Place, List<File>>(), strays = List<File>()
   for file in files {
@@ -56,6 +65,19 @@ proof fn count_in_pieces(pieces: [List<File>], file: File) {
     count_in_pieces(pieces[..pieces.size - 1], file)
     flat_map_join(pieces[..pieces.size - 1], [pieces[pieces.size - 1]], piece => piece)
   }
+}
+
+// Any total over the dataset is the total over its members and its strays.
+pub proof fn totals_split(surveyed: Survey, files: [File], f: fn(File) -> Int) {
+  require places_each_once(surveyed, files)
+
+  claim members_of(surveyed).sum(f) + surveyed.strays.sum(f) == files.sum(f)
+  claim surveyed.partitions.values().sum(members => members.sum(f)) == members_of(surveyed).sum(f)
+
+  prove is_permutation(members_of(surveyed) + surveyed.strays, files)
+
+  permutation_sum(members_of(surveyed) + surveyed.strays, files, f)
+  sum_by_pieces(members_of(surveyed), surveyed.partitions.values(), f)
 }
 
 pub fn Survey.members(self) -> List<File> {

@@ -1,12 +1,6 @@
 // Lemmas for adding up a plan's bytes a partition at a time.
 part of merges
 
-proof fn sums_by_index<A: Exact, B: Exact>(a: [A], f: fn(A) -> Int, b: [B], g: fn(B) -> Int) {
-  require a.size == b.size, every i in 0..a.size { f(a[i]) == g(b[i]) }
-
-  claim a.sum(f) == b.sum(g)
-}
-
 proof fn opened_by_groups(
   question: Question,
   files: [File],
