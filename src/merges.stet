@@ -4,7 +4,7 @@ part proofs/merges
 import ./dataset { File }
 import ./packing { Output, Sizes }
 import ./places { Place }
-import ./proofs/sums { sums_by_index }
+import ./proofs/sums { count_of_flat_map, sum_of_flat_map, sums_by_index }
 import ./questions { Cost, Question, if_opened }
 
 pub data Partition { place: Place, outputs: List<Output>, bytes: Int }
@@ -37,6 +37,33 @@ pub spec fn uses_each_once(plan: Plan, files: [File]) -> Bool {
   every file: File {
     plan.partitions.sum(partition => partition.outputs.sum(output => output.sources.count_of(file)))
       == files.count_of(file)
+  }
+}
+
+// Any total over the files is the total over the plan's outputs.
+pub proof fn totals_are_kept(plan: Plan, files: [File], f: fn(File) -> Int) {
+  require uses_each_once(plan, files)
+
+  claim plan.partitions.sum(partition => partition.outputs.sum(output => output.sources.sum(f)))
+    == files.sum(f)
+
+  spec sources =
+    plan.partitions.flat_map(partition => partition.outputs.flat_map(output => output.sources))
+  prove every file: File { sources.count_of(file) == files.count_of(file) } by {
+    count_in_partitions(plan.partitions, file)
+  }
+
+  permutation_sum(sources, files, f)
+  sum_in_partitions(plan.partitions, f)
+}
+
+pub proof fn sources_are_from(plan: Plan, files: [File]) {
+  require uses_each_once(plan, files)
+
+  claim every partition in plan.partitions {
+    every output in partition.outputs {
+      every file in output.sources { files.has(file) }
+    }
   }
 }
 

@@ -21,7 +21,7 @@ pub spec fn is_allowed(output: Output, sizes: Sizes) -> Bool {
   output.sources.size == 1 or (output.sources.size > 1 and can_merge(output.sources, sizes))
 }
 
-spec fn can_merge(files: [File], sizes: Sizes) -> Bool {
+pub spec fn can_merge(files: [File], sizes: Sizes) -> Bool {
   files.sum(file => file.size) <= sizes.target and every file in files {
     file.size < sizes.small and format_of(file.name) == format_of(files[0].name)
   }

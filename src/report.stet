@@ -6,6 +6,7 @@ import ./dataset { File }
 import ./layouts { Misfit }
 import ./listing { Gap, Listing }
 import ./merges { Plan }
+import ./packing { Sizes }
 import ./proofs/sums { sums_by_index }
 import ./proposals { Outcome, Tuning }
 import ./questions { Cost, Question }
@@ -84,6 +85,26 @@ pub fn build(
       and result.questions[i].cost.bytes == questions.bytes_opened(question, found.files)
   }
 
+  // A merge group never crosses partitions of the proposed layout, and keeps to the sizes.
+  claim every group in result.merge_groups {
+    any sources: List<File> {
+      shows(group, sources)
+        and sources.size > 1
+        and packing.can_merge(sources, tuning.sizes)
+        and are_members(sources, found.files, layout)
+        and share_a_partition(sources, result.proposed.layout)
+    }
+  }
+
+  // No file is merged twice, and all the others are left.
+  claim every path: Text {
+    result.merge_groups.sum(group => group.files.count_of(path))
+      <= count_with_path(found.files, path)
+  }
+
+  claim result.proposed.files
+    == found.files.size - result.merge_groups.sum(group => group.files.size - 1)
+
   surveyed = survey.of(found.files, layout)
   spelled = spellings.collect(found.files)
   usual = spelled.usual()
@@ -103,6 +124,7 @@ pub fn build(
     )
   }
 
+  proof plan_keeps_the_rules(proposal.plan, surveyed, found.files, tuning.sizes)
   Report {
     files: found.files.size,
     bytes: dataset.total_size(found.files),
@@ -197,12 +219,31 @@ fn alternative(outcome: Outcome, tuning: Tuning, work_today: i128) -> Alternativ
 }
 
 fn merge_groups(plan: Plan, usual: UsualSpellings) -> List<FileSet> {
-  plan.partitions.flat_map(partition => {
+  claim every group in result {
+    any partition in plan.partitions {
+      any output in partition.outputs { output.sources.size > 1 and shows(group, output.sources) }
+    }
+  }
+
+  claim every path: Text {
+    result.sum(group => group.files.count_of(path)) <= plan.partitions.sum(
+      partition => partition.outputs.sum(output => count_with_path(output.sources, path))
+    )
+  }
+
+  claim result.sum(group => group.files.size - 1) == plan.partitions.sum(
+    partition => partition.outputs.sum(output => max(output.sources.size - 1, 0))
+  )
+
+  var groups = List<FileSet>()
+  for partition in plan.partitions {
     path = usual.path(partition.place, plan.layout)
-    partition.outputs.filter_map(output => {
-      if output.sources.size > 1 { file_set(path, output.sources) } else { none }
-    })
-  })
+    for output in partition.outputs {
+      if output.sources.size > 1 { groups.push(file_set(path, output.sources)) }
+    }
+  }
+
+  groups
 }
 
 pub fn Report.is_consistent(self) -> Bool {

@@ -2,6 +2,7 @@
 import ./dataset { File }
 import ./layouts
 import ./places { Place }
+import ./proofs/sums { count_of_flat_map }
 
 pub data Survey { layout: List<Text>, partitions: Map<Place, List<File>>, strays: List<File> }
 
@@ -52,19 +53,10 @@ pub spec fn members_of(surveyed: Survey) -> [File] {
   claim every file: File {
     result.count_of(file) == surveyed.partitions.values().sum(members => members.count_of(file))
   } by {
-    count_in_pieces(surveyed.partitions.values(), file)
+    count_of_flat_map(surveyed.partitions.values(), files => files, file)
   }
 
   surveyed.partitions.values().flat_map(files => files)
-}
-
-proof fn count_in_pieces(pieces: [List<File>], file: File) {
-  claim pieces.flat_map(piece => piece).count_of(file) == pieces.sum(piece => piece.count_of(file))
-
-  if pieces.size > 0 {
-    count_in_pieces(pieces[..pieces.size - 1], file)
-    flat_map_join(pieces[..pieces.size - 1], [pieces[pieces.size - 1]], piece => piece)
-  }
 }
 
 // Any total over the dataset is the total over its members and its strays.

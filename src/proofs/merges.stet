@@ -1,4 +1,4 @@
-// Lemmas for adding up a plan's bytes a partition at a time.
+// Lemmas for adding up a plan a partition at a time.
 part of merges
 
 proof fn opened_by_groups(
@@ -33,4 +33,38 @@ proof fn opened_together(question: Question, files: [File], layout: [Text], plac
 
   claim bytes_opened_in(question, files, layout)
     == if_opened(question, place, files.sum(file => file.size))
+}
+
+proof fn sum_in_partitions(partitions: [Partition], f: fn(File) -> Int) {
+  claim partitions
+      .flat_map(partition => partition.outputs.flat_map(output => output.sources))
+      .sum(f)
+    == partitions.sum(partition => partition.outputs.sum(output => output.sources.sum(f)))
+
+  sum_of_flat_map(partitions, partition => partition.outputs.flat_map(output => output.sources), f)
+  prove every partition in partitions {
+    partition.outputs.flat_map(output => output.sources).sum(f)
+      == partition.outputs.sum(output => output.sources.sum(f))
+  } by {
+    sum_of_flat_map(partition.outputs, output => output.sources, f)
+  }
+}
+
+proof fn count_in_partitions(partitions: [Partition], file: File) {
+  claim partitions
+      .flat_map(partition => partition.outputs.flat_map(output => output.sources))
+      .count_of(file)
+    == partitions.sum(partition => partition.outputs.sum(output => output.sources.count_of(file)))
+
+  count_of_flat_map(
+    partitions,
+    partition => partition.outputs.flat_map(output => output.sources),
+    file,
+  )
+  prove every partition in partitions {
+    partition.outputs.flat_map(output => output.sources).count_of(file)
+      == partition.outputs.sum(output => output.sources.count_of(file))
+  } by {
+    count_of_flat_map(partition.outputs, output => output.sources, file)
+  }
 }

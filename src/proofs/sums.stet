@@ -5,3 +5,29 @@ pub proof fn sums_by_index<A: Exact, B: Exact>(a: [A], f: fn(A) -> Int, b: [B], 
 
   claim a.sum(f) == b.sum(g)
 }
+
+pub proof fn sum_of_flat_map<A: Exact, B: Exact>(
+  items: [A],
+  piece: fn(A) -> List<B>,
+  f: fn(B) -> Int,
+) {
+  claim items.flat_map(piece).sum(f) == items.sum(item => piece(item).sum(f))
+
+  if items.size > 0 {
+    sum_of_flat_map(items[..items.size - 1], piece, f)
+    flat_map_join(items[..items.size - 1], [items[items.size - 1]], piece)
+  }
+}
+
+pub proof fn count_of_flat_map<A: Exact, B: Exact>(
+  items: [A],
+  piece: fn(A) -> List<B>,
+  counted: B,
+) {
+  claim items.flat_map(piece).count_of(counted) == items.sum(item => piece(item).count_of(counted))
+
+  if items.size > 0 {
+    count_of_flat_map(items[..items.size - 1], piece, counted)
+    flat_map_join(items[..items.size - 1], [items[items.size - 1]], piece)
+  }
+}
