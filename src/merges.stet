@@ -21,6 +21,22 @@ pub spec fn bytes_opened_in(question: Question, files: [File], layout: [Text]) -
   files.sum(file => if_opened(question, file.folder.place.partition(layout), file.size))
 }
 
+// Dropping keys can only make a question read more.
+pub proof fn moving_saves_no_bytes(question: Question, files: [File], layout: [Text]) {
+  claim bytes_opened_in(question, files, layout) >= questions.bytes_opened(question, files)
+
+  prove every file in files {
+    if_opened(question, file.folder.place, file.size)
+      <= if_opened(question, file.folder.place.partition(layout), file.size)
+  }
+
+  sum_le(
+    files,
+    file => if_opened(question, file.folder.place, file.size),
+    file => if_opened(question, file.folder.place.partition(layout), file.size),
+  )
+}
+
 // A merge group never crosses partitions of the plan's layout, and keeps to the sizes.
 pub spec fn has_valid_groups(plan: Plan, sizes: Sizes) -> Bool {
   every partition in plan.partitions {

@@ -8,9 +8,9 @@ import ./listing { Gap, Listing }
 import ./merges { Plan }
 import ./packing { Sizes }
 import ./proofs/sums { sums_by_index }
-import ./proposals { Outcome, Tuning }
+import ./proposals { Outcome, Tuning, exact_work }
 import ./questions { Cost, Question }
-import ./report_rules { are_members, count_with_path, share_a_partition, shows }
+import ./report_rules { are_members, is_achievable, count_with_path, share_a_partition, shows }
 import ./spellings { UsualSpellings, Variants }
 import ./survey { Survey }
 import ./typical
@@ -105,6 +105,30 @@ pub fn build(
   claim result.proposed.files
     == found.files.size - result.merge_groups.sum(group => group.files.size - 1)
 
+  // No layout looks better than it would be.
+  claim is_achievable(result.proposed, found.files, layout, given, tuning.sizes)
+  claim every each in result.layouts {
+    is_achievable(each, found.files, layout, given, tuning.sizes)
+  }
+
+  claim every each in result.layouts {
+    every i in 0..given.size { each.costs[i].bytes >= result.questions[i].cost.bytes }
+  }
+
+  // The proposal is the user's layout, or else the least work of those tried, which include
+  // today's.
+  claim result.layouts.any(each => each.layout == layout)
+  claim result.layouts.any(
+    each => each.layout == result.proposed.layout and each.costs == result.proposed.costs
+  )
+  claim if chosen is some(keys) { result.proposed.layout == keys }
+  claim if chosen is none {
+    every other in result.layouts {
+      exact_work(result.proposed.costs, tuning.open_cost)
+        <= exact_work(other.costs, tuning.open_cost)
+    }
+  }
+
   surveyed = survey.of(found.files, layout)
   spelled = spellings.collect(found.files)
   usual = spelled.usual()
@@ -125,6 +149,28 @@ pub fn build(
   }
 
   proof plan_keeps_the_rules(proposal.plan, surveyed, found.files, tuning.sizes)
+  compared = proposal.outcomes.map(outcome => alternative(outcome, tuning, work_today))
+  proposed = alternative(proposal.proposed, tuning, work_today)
+  proof outcome_is_achievable(
+    proposed, proposal.proposed, surveyed, found.files, asked, given, tuning.sizes,
+  )
+  prove every i in 0..compared.size {
+    is_achievable(compared[i], found.files, layout, given, tuning.sizes)
+      and every j, question in given {
+        compared[i].costs[j].bytes >= questions.bytes_opened(question, found.files)
+      }
+  } by {
+    outcome_is_achievable(
+      compared[i],
+      proposal.outcomes[i],
+      surveyed,
+      found.files,
+      asked,
+      given,
+      tuning.sizes,
+    )
+  }
+
   Report {
     files: found.files.size,
     bytes: dataset.total_size(found.files),
@@ -138,8 +184,8 @@ pub fn build(
     not_surveyed: found.gaps,
     are_questions_made_up: given.is_empty(),
     questions: answers,
-    layouts: proposal.outcomes.map(outcome => alternative(outcome, tuning, work_today)),
-    proposed: alternative(proposal.proposed, tuning, work_today),
+    layouts: compared,
+    proposed,
     merge_groups: merge_groups(proposal.plan, usual),
   }
 }

@@ -1,6 +1,9 @@
 // The terms in which `report.build` claims the rules, of the paths and figures that get printed.
 import ./dataset { File, path_of }
-import ./report { FileSet }
+import ./merges { Plan }
+import ./packing { Sizes }
+import ./questions { Question }
+import ./report { Alternative, FileSet }
 import ./survey
 
 pub spec fn count_with_path(files: [File], path: Str) -> Int {
@@ -22,5 +25,32 @@ pub spec fn are_members(files: [File], all_files: [File], today: [Text]) -> Bool
 pub spec fn share_a_partition(files: [File], layout: [Text]) -> Bool {
   every file in files {
     file.folder.place.partition(layout) == files[0].folder.place.partition(layout)
+  }
+}
+
+// The figures are those of a plan that moves and merges the members by the rules. Strays stay put.
+pub spec fn is_achievable(
+  figures: Alternative,
+  files: [File],
+  today: [Text],
+  asked: [Question],
+  sizes: Sizes,
+) -> Bool {
+  members = files.filter(file => not survey.is_stray(file, today))
+  strays = files.filter(file => survey.is_stray(file, today))
+  any plan: Plan {
+    plan.layout == figures.layout
+      and merges.has_valid_groups(plan, sizes)
+      and merges.uses_each_once(plan, members)
+      and figures.partitions == plan.partitions.size
+      and figures.files == strays.size + plan.partitions.sum(each => each.outputs.size)
+      and figures.costs.size >= asked.size
+      and every i, question in asked {
+        figures.costs[i].files
+            == questions.files_opened(question, strays) + merges.outputs_opened(question, plan)
+          and figures.costs[i].bytes
+            == questions.bytes_opened(question, strays)
+              + merges.bytes_opened_in(question, members, plan.layout)
+      }
   }
 }

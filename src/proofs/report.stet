@@ -57,3 +57,54 @@ proof fn plan_keeps_the_rules(plan: Plan, surveyed: Survey, files: [File], sizes
       == partition.outputs.size + partition.outputs.sum(output => max(output.sources.size - 1, 0))
   }
 }
+
+proof fn outcome_is_achievable(
+  shown: Alternative,
+  figures: Outcome,
+  surveyed: Survey,
+  files: [File],
+  asked: [Question],
+  given: [Question],
+  sizes: Sizes,
+) {
+  require survey.places_each_once(surveyed, files), survey.places_by_folder(surveyed, files)
+  require any plan: Plan { proposals.is_sound(figures, plan, surveyed, asked, sizes) }
+  require shown.layout == figures.layout, shown.partitions == figures.partitions
+  require shown.files == figures.files, shown.costs == figures.costs
+  require given.size == 0 or identical(given, asked)
+
+  claim is_achievable(shown, files, surveyed.layout, given, sizes)
+  claim shown.costs.size == asked.size
+  claim every i, question in given {
+    shown.costs[i].bytes >= questions.bytes_opened(question, files)
+  }
+
+  spec members = files.filter(file => not survey.is_stray(file, surveyed.layout))
+  prove every file: File {
+    survey.members_of(surveyed).count_of(file) == members.count_of(file)
+  }
+
+  prove every question in given {
+    merges.bytes_opened_in(question, survey.members_of(surveyed), shown.layout)
+      == merges.bytes_opened_in(question, members, shown.layout)
+  } by {
+    permutation_sum(
+      survey.members_of(surveyed),
+      members,
+      file => questions.if_opened(question, file.folder.place.partition(shown.layout), file.size),
+    )
+  }
+
+  prove every question in given {
+    questions.bytes_opened(question, surveyed.strays)
+        + merges.bytes_opened_in(question, survey.members_of(surveyed), shown.layout)
+      >= questions.bytes_opened(question, files)
+  } by {
+    survey.totals_split(
+      surveyed,
+      files,
+      file => questions.if_opened(question, file.folder.place, file.size),
+    )
+    merges.moving_saves_no_bytes(question, survey.members_of(surveyed), shown.layout)
+  }
+}
