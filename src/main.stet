@@ -14,6 +14,9 @@ import ./questions { Question }
 import ./report { Report }
 import ./text_report
 
+// Rows are never read: apart from listing the dataset, the program only reads its questions.
+claim never uses files except [listing.list, read_questions]
+
 // Surveys a dataset that's split into key=value folders.
 data Options {
   dataset: cli.File,
@@ -79,6 +82,9 @@ fn read_question(source: Str, text: Str, reader: Reader) -> Question {
 }
 
 fn read_questions(options: Options, reader: Reader) -> List<Question> {
+  claim never uses files except [io.reader_or_stdin, io.Reader.read_all]
+  claim before io.reader_or_stdin(path) { options.questions is some(file) and path == file.path() }
+
   var asked = options.filters.map(text => read_question("--where \"{text}\"", text, reader))
   file = options.questions else return asked
 
@@ -97,6 +103,26 @@ fn run(options: Options) -> u8 {
   // Questions and folders are read in the same way, or a filter could miss its own folder.
   claim every listing.list(_, for_folders) returned _ {
     every question_syntax.parse(_, for_questions) returned _ { for_questions == for_folders }
+  }
+
+  // The report is of all that was listed and asked, and it's the one that gets printed.
+  claim before report.build(listed, _, given, limits, _) {
+    any listing.list returned found { identical(found, listed) }
+      and any read_questions returned asked { identical(asked, given) }
+      and any read_tuning returned tuning { identical(tuning, limits) }
+  }
+
+  claim before text_report.render(shown, _) {
+    any report.build returned built { identical(built, shown) }
+  }
+
+  claim before json.encode<Report>(shown) {
+    any report.build returned built { identical(built, shown) }
+  }
+
+  // If part of the dataset couldn't be surveyed, the exit code says so.
+  claim if succeeds {
+    any listing.list returned found { (result == 3) == not found.gaps.is_empty() }
   }
 
   reader = Reader { exact_keys: options.exact.map(key => dataset.read_key(key)) }
