@@ -27,7 +27,7 @@
 - `20240105` is a number, and isn't equal to the date `2024-01-05`.
 - A made-up question asks for the key's value that has the median number of files.
 - The layouts tried are each run of the top levels, all keys but one, each key alone, the keys that each question uses and those that any does. A tie goes to the layout with more keys.
-- A merge group has two or more files with the same extension, taken in the order of their partitions and names. `csv.gz` counts as one extension. Strays are never merged or moved, and a merged file's size is taken to be the sum of its sources'.
+- A merge group has two or more files with the same extension, taken in the order of their partitions and names. `csv.gz` counts as one extension, as does one that ends in `bz2`, `xz`, `zst`, `zstd`, `lz4`, `lzo`, `snappy`, `deflate`, `br` or `zip`, in either case. Strays are never merged or moved, and a merged file's size is taken to be the sum of its sources'.
 - A partition is named by the commonest spelling of each key and value.
 - `K`, `KB` and `KiB` all mean 1,024 bytes.
 - In text, control characters and bytes that aren't UTF-8 show as U+FFFD. In JSON, such a byte `b` is the character U+10FE00 + `b`.

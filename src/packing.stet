@@ -7,14 +7,17 @@ pub data Sizes { small: ByteCount, target: ByteCount } where small <= target
 // One file as it would be afterward. It's a merge group if it has several sources.
 pub data Output { sources: List<File> }
 
-const compressions: List<Text> = ["gz", "bz2", "xz", "zst", "lz4", "snappy", "deflate"]
+const compressions: List<Text> = [
+  "gz", "bz2", "xz", "zst", "lz4", "snappy", "deflate", "br", "lzo", "zstd", "zip",
+]
 
 // Returns a name's extension, along with the one before it if it's only a compression's.
 pub fn format_of(name: Str) -> Str {
   (stem, some(last)) = name.cut_last('.') else return ""
   if not (last.get(0) is some(first) and first.is_letter()) { return "" }
 
-  if compressions.has(last) and stem.find_last('.') is some(dot) { name[dot + 1..] } else { last }
+  is_compression = compressions.any(each => each.equals_no_case_ascii(last))
+  if is_compression and stem.find_last('.') is some(dot) { name[dot + 1..] } else { last }
 }
 
 pub spec fn is_allowed(output: Output, sizes: Sizes) -> Bool {

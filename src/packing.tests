@@ -15,3 +15,9 @@ expect format_of("part-0.c000.snappy.parquet") == "parquet"
 expect format_of("shots.csv.gz") == "csv.gz"
 expect format_of("shots.gz") == "gz"
 expect format_of(each("000000_0", "shots.17", "shots.")) == ""
+
+test "files of different formats aren't merged because they're compressed alike" {
+  compression = each("gz", "GZ", "Snappy", "br", "zip")
+  (csv, other) = ("a.csv.{compression}", "b.json.{compression}")
+  expect packed([(csv, 1), (other, 1)]) == "{csv} {other}"
+}
