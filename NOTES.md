@@ -3,6 +3,7 @@
 ## Open questions about the spec
 - **What does "any filter on that key" mean when a question names several keys?** Here a filter is a test of one key, and a question is filters joined by `and`. A filter never rules out a file whose key is unknown, but another filter still can. So `season=2024 and team=BOS` opens a file in `season=2024/` that has no team, and skips one in `season=2023/`, as query engines do. On the stricter reading it would open both, and a layout without `team` would have to open every season.
 - **Which spellings are equal?** The spec doesn't say, and README.md lists the ones chosen. They can be wrong for a key, as jerseys 0 and 00 are different, so `--exact KEY` turns them off.
+- **How are an exact key's numbers ordered?** As text, 9 is above 10, but someone who asks for `jersey < 10` probably wants 9. Where size and text give different orders, a range filter opens the file as unsure, which keeps rule 4 on either reading.
 - **What are swapped levels?** Here they are the right keys in another order, as in `team=BOS/season=2024`. Values under the wrong key, as in `season=BOS/team=2024`, are taken at their word.
 
 ## Rules that must always hold

@@ -30,6 +30,23 @@ test "a range never rules out a value that it can't order" {
   expect verdict_on("game={spelling}/x", :compare(each(Comparison.all), value(bound))) == :unsure
 }
 
+test "a range on an exact key opens what it wants as a number or as text" {
+  jerseys = [("0", 0), ("00", 0), ("07", 7), ("9", 9), ("10", 10), ("23", 23)]
+  (spelling, number) = jerseys[each(0..jerseys.size)]
+  (bound, limit) = jerseys[each(0..jerseys.size)]
+  (comparison, is_wanted) = each(
+    (Comparison.less, number < limit or spelling < bound),
+    (Comparison.at_most, number <= limit or spelling <= bound),
+    (Comparison.at_least, number >= limit or spelling >= bound),
+    (Comparison.greater, number > limit or spelling > bound),
+  )
+  place = dataset.Reader { exact_keys: ["jersey"] }.folder("jersey={spelling}").place
+  question = ask([Filter { key: "jersey", test: :compare(comparison, :text(bound)) }])
+
+  // 0 and 00 are the same size, so neither is surely on one side of the other.
+  expect question.opens(place) == (is_wanted or (number == limit and spelling != bound))
+}
+
 test "unknown keys are counted, unless another filter rules the file out" {
   files = [
     samples.file("season=2024/team=BOS/a", 1),

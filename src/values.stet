@@ -63,7 +63,11 @@ fn calendar_parts(parts: [Text]) -> List<Text>? {
 }
 
 pub spec fn have_an_order(left: Value, right: Value) -> Bool {
-  (left is :number(_)) == (right is :number(_))
+  match (left, right) {
+    (:number(_), :number(_)) => true
+    (:text(a), :text(b)) => a == b or not has_two_orders(a, b)
+    else => false
+  }
 }
 
 pub spec fn comes_before(left: Value, right: Value) -> Bool {
@@ -74,21 +78,28 @@ pub spec fn comes_before(left: Value, right: Value) -> Bool {
   }
 }
 
-// Returns none for a number and a text, which have no order.
+// Returns none for a number and a text, and for texts that have two orders.
 pub fn compare(left: Value, right: Value) -> Order? {
   claim (result is not none) == have_an_order(left, right)
   claim (result == :same) == (left == right)
-  claim (result == :below) == comes_before(left, right)
-  claim (result == :above) == comes_before(right, left)
+  claim (result == :below) == (have_an_order(left, right) and comes_before(left, right))
+  claim (result == :above) == (have_an_order(left, right) and comes_before(right, left))
 
   if left == right { return :same }
   is_below = match (left, right) {
     (:number(a), :number(b)) => a.is_below(b)
-    (:text(a), :text(b)) => a < b
+    (:text(a), :text(b)) if not has_two_orders(a, b) => a < b
     else => return none
   }
 
   if is_below { :below } else { :above }
+}
+
+// An exact key's values are text, but whoever asks for jerseys below 10 may well mean 9 too.
+fn has_two_orders(left: Str, right: Str) -> Bool {
+  a = read_number(left) else return false
+  b = read_number(right) else return false
+  a == b or a.is_below(b) != (left < right)
 }
 
 fn Number.is_below(self, other: Number) -> Bool {
