@@ -236,29 +236,57 @@ test "the dataset has to be a folder" with scenarios {
   })
 }
 
-table Kept | option: Str {
-  cheapest | ""
-  both     | "--keep season,team"
-  season   | "--keep season"
-  team     | "--keep team"
-  neither  | "--keep ''"
+// Returns the command that surveys a generated dataset.
+fn command_for(files: [model.Known], setup: model.Setup, all_asked: [model.Asked]) -> Text {
+  var command = "d --small {model.small} --target {model.target} --open-cost {model.open_cost}"
+  for asked in all_asked {
+    command.add(" -w '{asked.map(filter => filter.text).join(" and ")}'")
+  }
+
+  if setup.is_layout_given { command.add(" --layout {setup.layout().join(",")}") }
+  if setup.is_team_exact and files.any(file => file.keys().has("team")) {
+    command.add(" --exact team")
+  }
+
+  command
+}
+
+fn with_generated(files: [model.Known], scene: fn()) {
+  with_dataset([("_SUCCESS", 0)], () => {
+    for file in files { write_file("d/{file.path}", "x".repeat(file.size)) }
+    scene()
+  })
 }
 
 test "the report agrees with a model of the spec" (
   samples: List<model.Sample>,
-  asked: model.Asked,
-  kept: Kept,
+  setup: model.Setup,
+  all_asked: model.AllAsked,
 ) with scenarios {
-  files = model.place(samples)
-  with_dataset([("_SUCCESS", 0)], () => {
-    for file in files { write_file("d/{file.path}", "x".repeat(file.size)) }
-    sizes = "--small 100 --target 200 --open-cost 50"
-    output =
-      run_command("d --json --layout season,team -w '{asked.text}' {sizes} {kept.option}").stdout
-    result = json.decode<Report>(output)
+  set_time_limit(120s)
+  files = model.place(samples, setup)
+  command = "{command_for(files, setup, all_asked)} --json"
+  with_generated(files, () => {
+    output = run_command(command)
+    result = json.decode<Report>(output.stdout)
+    if setup.is_layout_given {
+      expect result.layout == setup.layout()
+    } else {
+      model.check_inferred_layout(result.layout, files)
+    }
+
     model.check_partitions(result, files)
-    model.check_cost_today(result, files, asked)
-    model.check_merges(result, files, asked, 100, 200)
+    model.check_findings(result, output.exit_code, files)
+    model.check_costs_today(result, files, all_asked)
+    model.check_merges(result, files, all_asked)
+    model.check_choice(result)
+
+    // A layout that wasn't proposed has the figures of the plan that --keep gives for it.
+    for other in result.layouts {
+      kept = json.decode<Report>(run_command("{command} --keep '{other.layout.join(",")}'").stdout)
+      expect kept.proposed == other
+      model.check_merges(kept, files, all_asked)
+    }
   })
 }
 
