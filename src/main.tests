@@ -1,4 +1,5 @@
 // These tests run the real main on a simulated machine.
+import printf
 import server/scenarios { CommandResult, run_command, write_file }
 import ./model
 
@@ -220,6 +221,10 @@ test "an incomplete survey says so, and exits with 3" with scenarios {
     result = run_command("d")
     expect result.exit_code == 3 and result.stdout.contains("The survey is incomplete")
     expect result.stdout.contains("Not surveyed (1)\n  season=2024  access is denied\n")
+
+    in_json = run_command("d --json")
+    expect in_json.exit_code == 3
+    expect json.decode<Report>(in_json.stdout).not_surveyed.map(gap => gap.path) == ["season=2024"]
   })
 }
 
@@ -287,6 +292,52 @@ test "the report agrees with a model of the spec" (
       expect kept.proposed == other
       model.check_merges(kept, files, all_asked)
     }
+  })
+}
+
+fn files_and_size(count: Int, bytes: Int) -> Text {
+  "{count.with_noun("file", "files")}, {printf.format_size(bytes, :binary)}"
+}
+
+test "the text has the same strays, costs and merge groups as the JSON" (
+  samples: List<model.Sample>,
+  setup: model.Setup,
+  all_asked: model.AllAsked,
+) with scenarios {
+  set_time_limit(120s)
+  files = model.place(samples, setup)
+  command = command_for(files, setup, all_asked)
+  with_generated(files, () => {
+    result = json.decode<Report>(run_command("{command} --json").stdout)
+
+    // This takes out the padding of tables.
+    lines = run_command("{command} --all").stdout.lines().map(line => line.words().list().join(" "))
+    layout = result.proposed.layout
+    expect lines.has(
+      "Proposed layout: {if layout.is_empty() { "(flat)" } else { layout.join("/") }}"
+    )
+    expect lines.has(
+      "{result.files.with_noun("file", "files")} would become {result.proposed.files}."
+    )
+    for stray in result.strays {
+      expect lines.has("{stray.path} {stray.bytes} B {stray.reason.description}")
+    }
+
+    for index, answer in result.questions {
+      (now, then) = (answer.cost, result.proposed.costs[index])
+      size = printf.format_size(now.bytes, :binary)
+      expect lines.has("Q{index + 1} {answer.question} {now.files} {size} {now.unsure_files}")
+      expect lines.has(
+        "Q{index + 1} {files_and_size(now.files, now.bytes)} -> {files_and_size(then.files, then.bytes)}"
+      )
+    }
+
+    heading = lines.find_where(line => line.starts_with("Merge groups")) else lines.size - 1
+    groups = result.merge_groups.sorted_by(group => -group.files.size)
+    expect lines[heading + 1..] == groups.flat_map(group => {
+      name = if group.partition.is_empty() { "." } else { group.partition }
+      ["{name}: {files_and_size(group.files.size, group.bytes)}"] + group.files
+    })
   })
 }
 
