@@ -71,10 +71,32 @@ pub fn Reader.folder(self, path: Str) -> Folder {
   Folder { path, has_plain_name: levels.size < names.size, place: place_of(levels), levels }
 }
 
-// A key is known only if every level that names it gives the same value.
+spec fn all_give(levels: [Level], key: Str, value: Value) -> Bool {
+  levels.any(level => level.key == key)
+    and every level in levels { level.key != key or level.value == value }
+}
+
 fn place_of(levels: [Level]) -> Place {
+  // A key is known just if some level names it, and all that do give the same value.
+  claim every key: Text {
+    if result.value_of(key) is some(value) { all_give(levels, key, value) }
+  }
+
+  claim every level in levels {
+    if level.value is some(value) and all_give(levels, level.key, value) {
+      result.value_of(level.key) == value
+    }
+  }
+
   var bindings = List<Binding>()
-  for level in levels {
+  for index, level in levels {
+    invariant every binding in bindings { all_give(levels, binding.key, binding.value) }
+    invariant every done in levels[..index] {
+      if done.value is some(given) and all_give(levels, done.key, given) {
+        bindings.any(binding => binding.key == done.key)
+      }
+    }
+
     value = level.value else continue
     if levels.all(other => other.key != level.key or other.value == level.value) {
       bindings.push(Binding { key: level.key, value })

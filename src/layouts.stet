@@ -16,6 +16,12 @@ fn repeats_a_key(folder: Folder) -> Bool {
 }
 
 pub fn fit(folder: Folder, layout: [Text]) -> Fit {
+  // A folder fits just if its names are the layout's keys, once each.
+  claim (result is not :stray(_))
+    == (not folder.has_plain_name
+      and every key in layout { folder.levels.count(level => level.key == key) == 1 }
+      and every level in folder.levels { layout.has(level.key) })
+
   if folder.has_plain_name { return :stray(:plain_name) }
   if repeats_a_key(folder) { return :stray(:repeated_key) }
 

@@ -25,6 +25,9 @@ type Lister {
 
 // This is Spark's rule, which lets a key begin with an underscore.
 fn is_hidden(name: [u8]) -> Bool {
+  // Nothing else about a name can keep a file out of the survey.
+  claim if result { name.size > 0 and (name[0] == '.' or name[0] == '_') }
+
   name.starts_with(".") or (name.starts_with("_") and not name.has('='))
 }
 

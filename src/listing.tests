@@ -22,6 +22,11 @@ test "data files are listed in order with their sizes, and hidden names are set 
   expect listing.gaps == []
 }
 
+test "only a name's first character can hide it" (first: u8) {
+  expect is_hidden(concat([[first], "part_0.csv"])) == (first is '.' | '_')
+  expect is_hidden(concat([[first], "id=7"])) == (first == '.')
+}
+
 test "a folder that can't be read is a gap, and the rest is still listed" {
   Fs.denied = ["d/a=1/b=2"]
   listing = list("d", Reader {})
