@@ -25,3 +25,8 @@ test "a dump of files in one folder doesn't decide the layout" {
 test "swapped folders count for their keys, and the commoner order wins" {
   expect inferred(["a=1/x", "a=2/x", "a=1/b=1/x", "b=2/a=1/x", "b=3/a=1/x"]) == "b/a"
 }
+
+test "between as many folders, more files win" {
+  expect inferred(["a=1/b=1/x", "c=1/x", "c=1/y"]) == "c"
+  expect inferred(["a=1/b=1/x", "b=1/a=1/x", "b=1/a=1/y"]) == "b/a"
+}

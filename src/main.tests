@@ -118,6 +118,18 @@ test "with no questions, a middling value of each key is asked for" with scenari
   })
 }
 
+test "a question is made up for every key, and the layouts show their average" with scenarios {
+  with_dataset([("a=1/b=1/x", 10), ("a=1/b=2/x", 30)], () => {
+    output = run_command("d").stdout
+    expect output.contains(
+      "  Q1  a=1           2   40 B       0\n  Q2  b=2           1   30 B       0\n"
+    )
+    expect output.contains(
+      "  today, unmerged           2      2             1.5            35 B  100.0%\n"
+    )
+  })
+}
+
 test "a mistake in a question says where it is" with scenarios {
   with_dataset(untidy, () => {
     expect run_command("d -w team=") == refusal(`--where "team=", column 6: expected a value`)

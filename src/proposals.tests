@@ -15,6 +15,11 @@ test "in a deep layout, the keys that questions use are tried" {
   expect tried.has("bd") and tried.has("bde") and not tried.has("ce")
 }
 
+test "each question's own keys are tried, and not only the first's" {
+  tried = names(candidates(["a", "b", "c", "d", "e"], ask(["a=1 and c=1", "b=1 and e=1"])))
+  expect tried.has("ac") and tried.has("be")
+}
+
 // Two seasons of twenty games, each with one file.
 fn proposed_keys(file_size: Size, asked: [Str], chosen: List<Text>? = none) -> Text {
   files = List.filled_by(40, index => samples.file("s={index / 20}/g={index % 20}/x", file_size))

@@ -1,5 +1,5 @@
 #!/usr/bin/env python3
-"""Runs the built program on a dataset of 100,000 files, and on one that's very deep."""
+"""Runs the built program on a dataset of 100,000 files, on large files, and on a tree that's very deep."""
 import json
 import os
 import subprocess
@@ -34,6 +34,17 @@ assert len(report["merge_groups"]) == 250
 for group in report["merge_groups"]:
     assert len(group["files"]) == 400
     assert all(path.startswith(group["partition"] + "/") for path in group["files"])
+
+# By default, files below 32 MiB are merged into up to 128 MiB, and opening one costs 4 MiB.
+MIB = 1 << 20
+os.makedirs("sizes/a=1")
+for name, size in enumerate([32 * MIB - 1] * 4 + [4, 1, 1, 32 * MIB]):
+    make_file(f"sizes/a=1/{name}", size)
+
+report = survey("sizes")
+assert [group["bytes"] for group in report["merge_groups"]] == [128 * MIB, 2]
+total = report["bytes"]
+assert report["proposed"]["relative_work"] == (total + 3 * 4 * MIB) / (total + 8 * 4 * MIB)
 
 # This path is longer than the kernel takes in one call, and has too many keys to try every subset.
 os.mkdir("deep")
