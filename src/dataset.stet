@@ -89,13 +89,8 @@ fn place_of(levels: [Level]) -> Place {
   }
 
   var bindings = List<Binding>()
-  for index, level in levels {
+  for level in levels {
     invariant every binding in bindings { all_give(levels, binding.key, binding.value) }
-    invariant every done in levels[..index] {
-      if done.value is some(given) and all_give(levels, done.key, given) {
-        bindings.any(binding => binding.key == done.key)
-      }
-    }
 
     value = level.value else continue
     if levels.all(other => other.key != level.key or other.value == level.value) {

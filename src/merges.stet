@@ -24,17 +24,6 @@ pub spec fn bytes_opened_in(question: Question, files: [File], layout: [Text]) -
 // Dropping keys can only make a question read more.
 pub proof fn moving_saves_no_bytes(question: Question, files: [File], layout: [Text]) {
   claim bytes_opened_in(question, files, layout) >= questions.bytes_opened(question, files)
-
-  prove every file in files {
-    if_opened(question, file.folder.place, file.size)
-      <= if_opened(question, file.folder.place.partition(layout), file.size)
-  }
-
-  sum_le(
-    files,
-    file => if_opened(question, file.folder.place, file.size),
-    file => if_opened(question, file.folder.place.partition(layout), file.size),
-  )
 }
 
 // A merge group never crosses partitions of the plan's layout, and keeps to the sizes.
@@ -73,6 +62,7 @@ pub proof fn totals_are_kept(plan: Plan, files: [File], f: fn(File) -> Int) {
   sum_in_partitions(plan.partitions, f)
 }
 
+// A plan makes up no files.
 pub proof fn sources_are_from(plan: Plan, files: [File]) {
   require uses_each_once(plan, files)
 

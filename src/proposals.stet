@@ -54,6 +54,7 @@ pub spec fn measures(
     }
 }
 
+// The plan keeps the rules on merges, and the figures are its own.
 pub spec fn is_sound(
   figures: Outcome,
   plan: Plan,

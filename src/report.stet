@@ -196,13 +196,6 @@ fn partition_sets(surveyed: Survey, usual: UsualSpellings) -> List<FileSet> {
   claim every path: Text {
     result.sum(set => set.files.count_of(path))
       == surveyed.partitions.values().sum(files => count_with_path(files, path))
-  } by {
-    sums_by_index(
-      result,
-      set => set.files.count_of(path),
-      surveyed.partitions.values(),
-      files => count_with_path(files, path),
-    )
   }
 
   surveyed.partitions.map((partition, files) => {
@@ -213,13 +206,6 @@ fn partition_sets(surveyed: Survey, usual: UsualSpellings) -> List<FileSet> {
 fn stray_list(surveyed: Survey) -> List<Stray> {
   claim every path: Text {
     result.count(each => each.path == path) == count_with_path(surveyed.strays, path)
-  } by {
-    sums_by_index(
-      result,
-      each => if each.path == path { 1 } else { 0 },
-      surveyed.strays,
-      file => if dataset.path_of(file.value) == path.bytes { 1 } else { 0 },
-    )
   }
 
   surveyed.strays.map(file => stray(file, surveyed.layout))
@@ -227,9 +213,7 @@ fn stray_list(surveyed: Survey) -> List<Stray> {
 
 fn file_set(partition: Str, files: [File]) -> FileSet {
   claim shows(result, files)
-  claim every path: Text { result.files.count_of(path) == count_with_path(files, path) } by {
-    paths_are_counted(result, files, path)
-  }
+  claim every path: Text { result.files.count_of(path) == count_with_path(files, path) }
 
   FileSet { partition, bytes: dataset.total_size(files), files: files.map(file => file.path()) }
 }

@@ -68,7 +68,6 @@ pub proof fn totals_split(surveyed: Survey, files: [File], f: fn(File) -> Int) {
 
   prove is_permutation(members_of(surveyed) + surveyed.strays, files)
 
-  permutation_sum(members_of(surveyed) + surveyed.strays, files, f)
   sum_by_pieces(members_of(surveyed), surveyed.partitions.values(), f)
 }
 

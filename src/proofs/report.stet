@@ -1,19 +1,7 @@
 // Lemmas that carry the rules from files to the paths that a report shows.
 part of report
 
-proof fn paths_are_counted(set: FileSet, files: [File], path: Text) {
-  require shows(set, files)
-
-  claim set.files.count_of(path) == count_with_path(files, path)
-
-  sums_by_index(
-    set.files,
-    each => if each == path { 1 } else { 0 },
-    files,
-    file => if dataset.path_of(file.value) == path.bytes { 1 } else { 0 },
-  )
-}
-
+// Restates a plan for the survey's members in terms of the whole dataset.
 proof fn plan_keeps_the_rules(plan: Plan, surveyed: Survey, files: [File], sizes: Sizes) {
   require survey.places_each_once(surveyed, files), survey.places_by_folder(surveyed, files)
   require merges.has_valid_groups(plan, sizes),
@@ -58,6 +46,7 @@ proof fn plan_keeps_the_rules(plan: Plan, surveyed: Survey, files: [File], sizes
   }
 }
 
+// Does the same for a layout's figures. `asked` is `given`, or the questions made up in its place.
 proof fn outcome_is_achievable(
   shown: Alternative,
   figures: Outcome,
@@ -80,9 +69,6 @@ proof fn outcome_is_achievable(
   }
 
   spec members = files.filter(file => not survey.is_stray(file, surveyed.layout))
-  prove every file: File {
-    survey.members_of(surveyed).count_of(file) == members.count_of(file)
-  }
 
   prove every question in given {
     merges.bytes_opened_in(question, survey.members_of(surveyed), shown.layout)

@@ -13,10 +13,7 @@ pub proof fn sum_of_flat_map<A: Exact, B: Exact>(
 ) {
   claim items.flat_map(piece).sum(f) == items.sum(item => piece(item).sum(f))
 
-  if items.size > 0 {
-    sum_of_flat_map(items[..items.size - 1], piece, f)
-    flat_map_join(items[..items.size - 1], [items[items.size - 1]], piece)
-  }
+  if items.size > 0 { sum_of_flat_map(items[..items.size - 1], piece, f) }
 }
 
 pub proof fn count_of_flat_map<A: Exact, B: Exact>(
@@ -26,8 +23,5 @@ pub proof fn count_of_flat_map<A: Exact, B: Exact>(
 ) {
   claim items.flat_map(piece).count_of(counted) == items.sum(item => piece(item).count_of(counted))
 
-  if items.size > 0 {
-    count_of_flat_map(items[..items.size - 1], piece, counted)
-    flat_map_join(items[..items.size - 1], [items[items.size - 1]], piece)
-  }
+  if items.size > 0 { count_of_flat_map(items[..items.size - 1], piece, counted) }
 }
