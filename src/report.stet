@@ -7,10 +7,9 @@ import ./layouts { Misfit }
 import ./listing { Gap, Listing }
 import ./merges { Plan }
 import ./packing { Sizes }
-import ./proofs/sums { sums_by_index }
 import ./proposals { Outcome, Tuning, exact_work }
 import ./questions { Cost, Question }
-import ./report_rules { are_members, is_achievable, count_with_path, share_a_partition, shows }
+import ./report_rules { are_members, count_with_path, is_achievable, share_a_partition, shows }
 import ./spellings { UsualSpellings, Variants }
 import ./survey { Survey }
 import ./typical
