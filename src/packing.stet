@@ -16,8 +16,12 @@ pub fn format_of(name: Str) -> Str {
   (stem, some(last)) = name.cut_last('.') else return ""
   if not (last.get(0) is some(first) and first.is_letter()) { return "" }
 
-  is_compression = compressions.any(each => each.equals_no_case_ascii(last))
-  if is_compression and stem.find_last('.') is some(dot) { name[dot + 1..] } else { last }
+  if stem.find_last('.') is some(dot) and is_compression(last) { name[dot + 1..] } else { last }
+}
+
+// This runs for every file in every layout, and comparing the sizes first is much quicker.
+fn is_compression(extension: Str) -> Bool {
+  compressions.any(each => each.size == extension.size and each.equals_no_case_ascii(extension))
 }
 
 pub spec fn is_allowed(output: Output, sizes: Sizes) -> Bool {
