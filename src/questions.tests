@@ -30,6 +30,15 @@ test "a range never rules out a value that it can't order" {
   expect verdict_on("game={spelling}/x", :compare(each(Comparison.all), value(bound))) == :unsure
 }
 
+test "a range opens a date or a season that has more after it" {
+  (spelling, comparison, bound) = each(
+    ("2024-1-5 10%3A00", Comparison.at_most, "2024-1-31"),
+    ("2024-01-05T10%3A00", Comparison.less, "2024-01-05 12:00"),
+    ("2023-2024-playoffs", Comparison.at_least, "2023-2024"),
+  )
+  expect verdict_on("game={spelling}/x", :compare(comparison, value(bound))) != :ruled_out
+}
+
 test "a range on an exact key opens what it wants as a number or as text" {
   jerseys = [("0", 0), ("00", 0), ("07", 7), ("9", 9), ("10", 10), ("23", 23)]
   (spelling, number) = jerseys[each(0..jerseys.size)]
