@@ -77,3 +77,65 @@ test "dates are ordered by time, however they're spelled" {
 }
 
 test "any spelling can be read" (spelling: Text) { expect read(spelling) == read(" {spelling} ") }
+
+type Month = Int where 1 <= it <= 12
+type Day = Int where 1 <= it <= 28
+type Hour = Int where 0 <= it <= 23
+
+table Separator | text: Str {
+  dash          | "-"
+  underscore    | "_"
+  slash         | "/"
+}
+
+data Time { month: Month, day: Day, hour: Hour? }
+data Style { is_padded: Bool, separator: Separator, has_t: Bool }
+
+// A day comes before its hours.
+fn Time.rank(self) -> Int {
+  (@month * 100 + @day) * 100 + (@hour.map(hour => hour + 1) else 0)
+}
+
+fn Time.spelled(self, style: Style) -> Text {
+  width = if style.is_padded { 2 } else { 1 }
+  separator = style.separator.text
+  date = "2024{separator}{@month.zero_pad(width)}{separator}{@day.zero_pad(width)}"
+  hour = @hour else return date
+  "{date}{if style.has_t { "T" } else { " " }}{hour.zero_pad(width)}:00"
+}
+
+fn order_as(is_exact: Bool, left: Str, right: Str) -> Order? {
+  if is_exact {
+    compare(try read_exact(left), try read_exact(right))
+  } else {
+    order_of(left, right)
+  }
+}
+
+test "times are never put in the wrong order, and padded ones in one style always have one" (
+  a: Time,
+  other: Time,
+  style: Style,
+  other_style: Style,
+  is_exact: Bool,
+) {
+  // Times that are drawn separately seldom share their month or their day.
+  b = each(other, Time { ..other, month: a.month }, Time { ..a, hour: other.hour })
+  b_style = each(other_style, style)
+  expected: Order = if a.rank() < b.rank() { :below } else if a == b { :same } else { :above }
+
+  order = order_as(is_exact, a.spelled(style), b.spelled(b_style))
+  expect order == expected or (order is none and not (style.is_padded and b_style == style))
+}
+
+fn season(year: Int, is_long: Bool, stage: Str) -> Text {
+  "{year}-{if is_long { "{year + 1}" } else { ((year + 1) % 100).zero_pad(2) }}{stage}"
+}
+
+test "a season's stage is never put outside its season" (years: u8, is_long: Bool) {
+  year = 1900 + Int(years)
+  stage = season(year, is_long, " playoffs")
+  expect order_of(stage, season(year, each(true, false), "")) != :below
+  expect order_of(stage, season(year - 1, each(true, false), "")) == :above
+  expect order_of(stage, season(year + 1, each(true, false), "")) == :below
+}
