@@ -24,7 +24,7 @@
 - A file in a swapped or respelled folder belongs to the partition that its values give, and questions count it there, even though a query engine might miss it.
 - A file is a stray if its path lacks one of the layout's keys, has another or repeats one, or has a name that isn't `key=value`. Filters still use the keys that it has, unless two levels disagree.
 - Files with a null value form a partition of their own. A filter can't ask for null.
-- Numbers are ordered by size and other values as text. A range filter can't order a number against a text, such as `2024` against `2023-24`, so it opens the file as unsure.
+- Numbers are ordered by size and other values as text. A range filter can't order a number against a text, such as `2024` against `2023-24`, so it opens the file as unsure. It does the same for two values that start with a year, such as `2024-1-5 10:00` and `2024-01-31`, unless the first number in which they differ puts them in the same order as their text.
 - `20240105` is a number, and isn't equal to the date `2024-01-05`.
 - A made-up question asks for the key's value that has the median number of files.
 - The layouts tried are each run of the top levels, all keys but one, each key alone, the keys that each question uses and those that any does. A tie goes to the layout with more keys.

@@ -11,6 +11,7 @@ pub data Number { is_negative: Bool, whole: Text, fraction: Text }
 pub type Order = below | same | above
 
 const separators = ascii_set(" \t_-/")
+const digits = ascii_set("0123456789")
 
 // What writers put in a folder's name for rows that have no value.
 const null_markers: List<Text> = ["", "null", "__hive_default_partition__"]
@@ -95,12 +96,35 @@ pub fn compare(left: Value, right: Value) -> Order? {
   if is_below { :below } else { :above }
 }
 
-// An exact key's values are text, but whoever asks for jerseys below 10 may well mean 9 too.
+// Whether the order as text may not be the one that's meant. Whoever asks for an exact key's
+// jerseys below 10 may well mean 9 too, and 2024-1-5-09 comes before 2024-01-06 in time.
 fn has_two_orders(left: Str, right: Str) -> Bool {
-  a = read_number(left) else return false
-  b = read_number(right) else return false
+  (left_number, right_number) = if starts_with_year(left) and starts_with_year(right) {
+    digits_at_difference(left, right) else return false
+  } else {
+    (left, right)
+  }
+
+  a = read_number(left_number) else return false
+  b = read_number(right_number) else return false
   a == b or a.is_below(b) != (left < right)
 }
+
+fn starts_with_year(text: Str) -> Bool {
+  text.skip(0, digits) == 4 and text.get(4) is some(next) and separators.has(next)
+}
+
+// Returns the run of digits in each text that reaches the first byte in which they differ. Returns
+// none if one text only adds to the other.
+fn digits_at_difference(left: Str, right: Str) -> (Str, Str)? {
+  shared = left.common_prefix(right).bytes
+  if shared.size == min(left.size, right.size) { return none }
+
+  start = (shared.find_last_where(byte => not byte.is_digit()) else -1) + 1
+  (digits_from(left, start), digits_from(right, start))
+}
+
+fn digits_from(text: Str, start: Int) -> Str { text[start..text.skip(start, digits)] }
 
 fn Number.is_below(self, other: Number) -> Bool {
   if @is_negative != other.is_negative { return @is_negative }

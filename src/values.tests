@@ -139,3 +139,11 @@ test "a season's stage is never put outside its season" (years: u8, is_long: Boo
   expect order_of(stage, season(year - 1, each(true, false), "")) == :above
   expect order_of(stage, season(year + 1, each(true, false), "")) == :below
 }
+
+test "any two texts that start with a year can be compared" (left: Text, right: Text) {
+  (a, b) = ("2024-{left}", "2024-{each(right, "{left}{right}")}")
+  expect (order_as(true, a, b) == :below) == (order_as(true, b, a) == :above)
+}
+
+// These two share the first byte of their last character.
+expect order_of("2024-\u{e8}", "2024-\u{e9}") == :below
