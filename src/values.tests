@@ -10,6 +10,8 @@ test "spellings of one value are equal" {
     ("7", "+7.0"),
     ("0", "-0.00"),
     ("1.5", "01.50"),
+    ("0.5", ".500"),
+    ("0.0001", "1.0E-4"),
     ("2024-01-05", "2024/1/5"),
     ("2024-01", "2024_1"),
     ("2023-24", "2023-2024"),
@@ -43,6 +45,8 @@ expect read_exact("0") != read_exact("00")
 expect order_of("2024-9-30", "2024-10-1") == :below
 expect order_of("lal", "BOS") == :above
 expect order_of("10", "final") is none
+expect order_of("-.5", "-.6") == :above
+expect order_of("1.0E10", "9.0E9") == :above
 
 fn hundredths(count: i16) -> Text {
   size = Int(count).abs()
