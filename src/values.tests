@@ -74,6 +74,21 @@ test "long and padded numbers are ordered by size" (a: i128, other: i128, digit:
   expect order_of(padded(a, zeros), padded(b, 0)) == expected
 }
 
+// Writes a number of hundredths with its point moved to the left, and an exponent to make up for
+// it.
+fn with_point_moved(count: i16, places: Int, mark: Str) -> Text {
+  unsigned = "{Int(count).abs()}".pad_start(places, '0')
+  point = unsigned.size - places
+  exponent = if places == 2 { "" } else { "{mark}{places - 2}" }
+  "{if count < 0 { "-" } else { "" }}{unsigned[..point]}.{unsigned[point..]}{exponent}"
+}
+
+test "a number is the same wherever its point is" (count: i16) {
+  expect order_of(with_point_moved(count, each(0..8), each("e", "E")), hundredths(count)) == :same
+  expect order_of("{count}.", "{count}") == :same
+  expect order_of("{hundredths(count)}e+03", "{Int(count) * 10}") == :same
+}
+
 test "dates are ordered by time, however they're spelled" {
   dates = ["2023-12-31", "2024_1_9", "2024/01/10", "2024-2-1", "2024 10 1", "2025-01-01"]
   (earlier, later) = (each(0..dates.size), each(0..dates.size))
