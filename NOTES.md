@@ -25,6 +25,7 @@
 - A file is a stray if its path lacks one of the layout's keys, has another or repeats one, or has a name that isn't `key=value`. Filters still use the keys that it has, unless two levels disagree.
 - Files with a null value form a partition of their own. A filter can't ask for null.
 - Numbers are ordered by size and other values as text. A range filter can't order a number against a text, such as `2024` against `2023-24`, so it opens the file as unsure. It does the same for two values that start with a year, such as `2024-1-5 10:00` and `2024-01-31`, unless the first number in which they differ puts them in the same order as their text.
+- A number with an exponent needs a point, as in `1.0E-4`, and an exponent that a 64-bit float could have. `1e3` is text, since it may be an id in hex.
 - `20240105` is a number, and isn't equal to the date `2024-01-05`.
 - A made-up question asks for the key's value that has the median number of files.
 - The layouts tried are each run of the top levels, all keys but one, each key alone, the keys that each question uses and those that any does. A tie goes to the layout with more keys.

@@ -8,6 +8,9 @@ pub type Value = number(Number) | text(Text)
 // `fraction` has no trailing zeros, and zero isn't negative.
 pub data Number { is_negative: Bool, whole: Text, fraction: Text }
 
+// No 64-bit float is written with a larger one.
+type Exponent = Int where -324 <= it <= 308
+
 pub type Order = below | same | above
 
 const separators = ascii_set(" \t_-/")
@@ -35,17 +38,34 @@ fn is_digits(text: Str) -> Bool {
   not text.is_empty() and text.bytes.all(byte => byte.is_digit())
 }
 
+// Reads 7, -0.5, .500, 5. or 1.0E-4. An exponent needs a point, since 1e3 may be an id in hex.
 fn read_number(text: Str) -> Number? {
   unsigned = text.strip_prefix("-") else text.trim_prefix("+")
   (before_point, after_point) = unsigned.cut('.')
-  decimals = after_point else "0"
-  if not is_digits(before_point) or not is_digits(decimals) { return none }
+  if before_point.skip(0, digits) < before_point.size { return none }
 
-  whole = before_point[before_point.skip(0, "0")..]
-  var fraction: Text = decimals
+  rest = after_point else ""
+  decimals = digits_from(rest, 0)
+  exponent = try read_exponent(rest[decimals.size..])
+  if before_point.is_empty() and decimals.is_empty() { return none }
+
+  // The zeros give the point room to move.
+  zeros = "0".repeat(exponent.abs())
+  padded = "{zeros}{before_point}{decimals}{zeros}"
+  point = zeros.size + before_point.size + exponent
+  whole = padded[min(padded.skip(0, "0"), point)..point]
+  var fraction: Text = padded[point..]
   while fraction.ends_with("0") { _ = fraction.pop() }
   is_zero = whole.is_empty() and fraction.is_empty()
   Number { is_negative: text.starts_with("-") and not is_zero, whole, fraction }
+}
+
+// Reads an ending such as E-4, or an empty one as 0.
+fn read_exponent(ending: Str) -> Exponent? {
+  if ending.is_empty() { return 0 }
+
+  number = try (ending.strip_prefix("e") else ending.strip_prefix("E"))
+  Exponent.of(try number.to_int())
 }
 
 // Gives a date, a month or a season its usual form, which also sorts by time.

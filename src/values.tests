@@ -36,6 +36,11 @@ test "different values stay different" {
   expect read(one) is not none and read(other) is not none and read(one) != read(other)
 }
 
+test "what only looks like a number is text" {
+  expect read(each(".", "-.", ".e1", "1.e", "1.5x", "1.2.3", "1.0e1.0", "1.0e309"))
+    is some(:text(_))
+}
+
 test "a null marker is no value" {
   marker = each("", " ", "NULL", "__HIVE_DEFAULT_PARTITION__")
   expect read(marker) is none and read_exact(marker) is none
