@@ -21,3 +21,14 @@ test "files of different formats aren't merged because they're compressed alike"
   (csv, other) = ("a.csv.{compression}", "b.json.{compression}")
   expect packed([(csv, 1), (other, 1)]) == "{csv} {other}"
 }
+
+test "files of different formats aren't merged because their names end alike" {
+  ending = each("lzma", "gzip", "7z", "1", "1.gz", "tar.gz", "bak")
+  (csv, other) = ("a.csv.{ending}", "b.json.{ending}")
+  expect packed([(csv, 1), (other, 1)]) == "{csv} {other}"
+}
+
+test "a date before an extension isn't a format" {
+  expect packed([("s.2024-01-05.gz", 1), ("s.2024-01-06.gz", 1)])
+    == "s.2024-01-05.gz+s.2024-01-06.gz"
+}
