@@ -32,3 +32,28 @@ test "a date before an extension isn't a format" {
   expect packed([("s.2024-01-05.gz", 1), ("s.2024-01-06.gz", 1)])
     == "s.2024-01-05.gz+s.2024-01-06.gz"
 }
+
+// Whatever may be added to a name after its format: a compression, a backup's mark or a counter.
+type Wrappers = List<u16> where it.size <= 3
+
+// Gives endings such as .17, .zk and .7k, none of which is a format.
+fn ending_of(wrappers: Wrappers) -> Text {
+  parts = wrappers.map(number => {
+    start = ["", "z", "7"][number % 3]
+    if start.is_empty() { ".{number}" } else { ".{start}{Int(number).to_radix(36, 1)}" }
+  })
+
+  parts.join("")
+}
+
+test "whatever follows the format, files are merged just if that's the same" (
+  wrappers: Wrappers,
+  counter: u16,
+) {
+  // The last two are formats that the program doesn't know.
+  formats = ["csv", "json", "parquet", "shots", "plays"]
+  (one, other) = (formats[each(0..formats.size)], formats[each(0..formats.size)])
+  ending = ending_of(wrappers)
+  files = [samples.file("a.{counter}.{one}{ending}"), samples.file("b.{other}{ending}")]
+  expect (pack(files, Sizes { small: 6, target: 10 }).size == 1) == (one == other)
+}
