@@ -29,7 +29,8 @@
 - `20240105` is a number, and isn't equal to the date `2024-01-05`.
 - A made-up question asks for the key's value that has the median number of files.
 - The layouts tried are each run of the top levels, all keys but one, each key alone, the keys that each question uses and those that any does. A tie goes to the layout with more keys.
-- A merge group has two or more files with the same extension, taken in the order of their partitions and names. `csv.gz` counts as one extension, as does one that ends in `bz2`, `xz`, `zst`, `zstd`, `lz4`, `lzo`, `snappy`, `deflate`, `br` or `zip`, in either case. Strays are never merged or moved, and a merged file's size is taken to be the sum of its sources'.
+- A merge group has two or more files with the same format, taken in the order of their partitions and names. Strays are never merged or moved, and a merged file's size is taken to be the sum of its sources'.
+- A file's format is its extensions from the last one that's a known way to write rows, such as `csv`, `json` or `parquet` in either case, as in `csv.gz`. If none is known, it's all of them, so `a.BOS.xyz` and `a.LAL.xyz` aren't merged. Counters and dates at either end don't count, as in `a.17.gz` and `a.csv.1`. Files with no extension count as one format.
 - A partition is named by the commonest spelling of each key and value.
 - `K`, `KB` and `KiB` all mean 1,024 bytes.
 - In text, control characters and bytes that aren't UTF-8 show as U+FFFD. In JSON, such a byte `b` is the character U+10FE00 + `b`.

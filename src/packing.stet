@@ -7,21 +7,36 @@ pub data Sizes { small: ByteCount, target: ByteCount } where small <= target
 // One file as it would be afterward. It's a merge group if it has several sources.
 pub data Output { sources: List<File> }
 
-const compressions: List<Text> = [
-  "gz", "bz2", "xz", "zst", "lz4", "snappy", "deflate", "br", "lzo", "zstd", "zip",
+// Extensions that say how rows are written, so that what's before them is only a name. Leaving one
+// out can cost a merge, but can't mix two formats.
+const row_formats: List<Text> = [
+  "parquet", "csv", "json", "orc", "avro", "tsv", "psv", "jsonl", "ndjson", "geojson", "txt", "log",
+  "xml", "parq", "pq", "arrow", "feather", "h5", "hdf5", "nc", "npy", "npz", "pkl", "xlsx",
+  "tfrecord",
 ]
 
-// Returns a name's extension, along with the one before it if it's only a compression's.
-pub fn format_of(name: Str) -> Str {
-  (stem, some(last)) = name.cut_last('.') else return ""
-  if not (last.get(0) is some(first) and first.is_letter()) { return "" }
+const counter_bytes = ascii_set("0123456789-_")
 
-  if stem.find_last('.') is some(dot) and is_compression(last) { name[dot + 1..] } else { last }
+// Returns a name's extensions from its last row format on, or all of them if it has none. Counters
+// and dates at either end are left off.
+pub fn format_of(name: Str) -> Str {
+  var rest = name, start = 0, end = 0
+  while rest.cut_last('.') is (stem, some(extension)) {
+    if extension.skip(0, counter_bytes) < extension.size {
+      start = stem.size + 1
+      end = max(end, rest.size)
+      if is_row_format(extension) { break }
+    }
+
+    rest = stem
+  }
+
+  name[start..end]
 }
 
 // This runs for every file in every layout, and comparing the sizes first is much quicker.
-fn is_compression(extension: Str) -> Bool {
-  compressions.any(each => each.size == extension.size and each.equals_no_case_ascii(extension))
+fn is_row_format(extension: Str) -> Bool {
+  row_formats.any(each => each.size == extension.size and each.equals_no_case_ascii(extension))
 }
 
 pub spec fn is_allowed(output: Output, sizes: Sizes) -> Bool {

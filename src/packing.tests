@@ -13,7 +13,9 @@ expect packed([("a.csv", 1), ("b.orc", 1), ("c.csv", 1)]) == "a.csv+c.csv b.orc"
 
 expect format_of("part-0.c000.snappy.parquet") == "parquet"
 expect format_of("shots.csv.gz") == "csv.gz"
-expect format_of("shots.gz") == "gz"
+expect format_of("j.tatum.CSV.lzma.2") == "CSV.lzma"
+expect format_of(each("shots.gz", "shots.17.gz")) == "gz"
+expect format_of("j.tatum.shots") == "tatum.shots"
 expect format_of(each("000000_0", "shots.17", "shots.")) == ""
 
 test "files of different formats aren't merged because they're compressed alike" {
