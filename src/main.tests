@@ -240,6 +240,18 @@ test "an incomplete survey says so, and exits with 3" with scenarios {
   })
 }
 
+test "a key that's refused as missing may be in a folder that couldn't be read" with scenarios {
+  with_dataset([("season=2024/jersey=00/x", 1)], () => {
+    scenarios.main_host().edit_disk(disk => disk.denied = ["d/season=2024"])
+    (option, message) = each(
+      ("--exact", "no folder has the key jersey"),
+      ("--keep", "the layout doesn't have the key jersey"),
+    )
+    gap = "1 path couldn't be surveyed, starting with season=2024: access is denied"
+    expect run_command("d {option} jersey") == refusal("{option}: {message}, but {gap}")
+  })
+}
+
 test "a name can't send escapes to the terminal" with scenarios {
   with_dataset([("a\u{1b}[2J=b\u{1b}[2J/x", 1), ("c\u{1b}[2J", 1)], () => {
     expect not run_command("d").stdout.contains("\u{1b}")
