@@ -365,6 +365,32 @@ test "the text has the same strays, costs and merge groups as the JSON" (
   })
 }
 
+table Option  | text: Str {
+  exact_team  | "--exact team"
+  exact_game  | "--exact game"
+  keep_season | "--keep season"
+  keep_game   | "--keep game"
+  give_layout | "--layout season,game"
+  ask         | "-w game=9"
+  as_json     | "--json"
+  show_all    | "--all"
+}
+
+test "however a run ends, it names a folder that it couldn't read" (
+  samples: List<model.Sample>,
+  setup: model.Setup,
+  options: List<Option>,
+) with scenarios {
+  set_time_limit(120s)
+  with_generated(model.place(samples, setup), () => {
+    write_file("d/locked/x", "")
+    scenarios.main_host().edit_disk(disk => disk.denied = ["d/locked"])
+    result = run_command("d {options.map(option => option.text).join(" ")}")
+    expect result.exit_code == if result.stdout.is_empty() { 2 } else { 3 }
+    expect "{result.stdout}{result.stderr}".contains("locked")
+  })
+}
+
 test "a reader that goes away ends the tool quietly" with scenarios {
   with_dataset(untidy, () => {
     process = scenarios.start_command("d")
