@@ -6,7 +6,7 @@ import settings
 import system
 import ./dataset { ByteCount, Reader }
 import ./layouts
-import ./listing
+import ./listing { Listing }
 import ./packing { Sizes }
 import ./proposals { Tuning }
 import ./question_syntax
@@ -99,6 +99,15 @@ fn read_questions(options: Options, reader: Reader) -> List<Question> {
   asked
 }
 
+// What an option names may be in a part of the dataset that couldn't be surveyed.
+fn not_found(message: Str, found: Listing) -> Mistake {
+  gap = found.gaps.first() else return Mistake { message }
+
+  paths = found.gaps.size.with_noun("path", "paths")
+  first = "{text_report.folder_name(gap.path)}: {gap.reason}"
+  Mistake { message: "{message}, but {paths} couldn't be surveyed, starting with {first}" }
+}
+
 fn run(options: Options) -> u8 {
   // Questions and folders are read in the same way, or a filter could miss its own folder.
   claim every listing.list(_, for_folders) returned _ {
@@ -134,13 +143,13 @@ fn run(options: Options) -> u8 {
   found = listing.list(options.dataset.path(), reader)
   for key in reader.exact_keys {
     if not dataset.has_key(found.files, key) {
-      fail Mistake { message: "--exact: no folder has the key {key}" }
+      fail not_found("--exact: no folder has the key {key}", found)
     }
   }
 
   layout = given_layout else layouts.infer(found.files)
   if kept is some(keys) and keys.first_where(key => not layout.has(key)) is some(key) {
-    fail Mistake { message: "--keep: the layout doesn't have the key {key}" }
+    fail not_found("--keep: the layout doesn't have the key {key}", found)
   }
 
   result = report.build(found, layout, asked, tuning, kept)

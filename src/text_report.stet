@@ -26,7 +26,7 @@ fn layout_name(layout: [Text]) -> Text {
   if layout.is_empty() { "(flat)" } else { layout.join("/") }
 }
 
-fn folder_name(path: Str) -> Text {
+pub fn folder_name(path: Str) -> Text {
   if path.is_empty() { "." } else { path }
 }
 
