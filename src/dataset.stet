@@ -66,6 +66,9 @@ fn Reader.level(self, name: Str) -> Level? {
 }
 
 pub fn Reader.folder(self, path: Str) -> Folder {
+  claim result.path == path
+  claim knows_just_what_levels_give(result.place, result.levels)
+
   names = if path.is_empty() { List<Str>() } else { path.split('/').list() }
   levels = names.filter_map(name => @level(name))
   Folder { path, has_plain_name: levels.size < names.size, place: place_of(levels), levels }
@@ -76,17 +79,20 @@ spec fn all_give(levels: [Level], key: Str, value: Value) -> Bool {
     and every level in levels { level.key != key or level.value == value }
 }
 
-fn place_of(levels: [Level]) -> Place {
-  // A key is known just if some level names it, and all that do give the same value.
-  claim every key: Text {
-    if result.value_of(key) is some(value) { all_give(levels, key, value) }
+// A key is known just if some level names it, and all that do give the same value.
+spec fn knows_just_what_levels_give(place: Place, levels: [Level]) -> Bool {
+  every key: Text {
+    if place.value_of(key) is some(value) { all_give(levels, key, value) }
   }
-
-  claim every level in levels {
-    if level.value is some(value) and all_give(levels, level.key, value) {
-      result.value_of(level.key) == value
+    and every level in levels {
+      if level.value is some(value) and all_give(levels, level.key, value) {
+        place.value_of(level.key) == value
+      }
     }
-  }
+}
+
+fn place_of(levels: [Level]) -> Place {
+  claim knows_just_what_levels_give(result, levels)
 
   var bindings = List<Binding>()
   for level in levels {
