@@ -74,6 +74,7 @@ pub fn build(
       shows(partition, files)
         and are_members(files, found.files, layout)
         and share_a_partition(files, layout)
+        and survey.is_whole(files, found.files, layout)
     }
   }
 
@@ -147,6 +148,7 @@ pub fn build(
     )
   }
 
+  proof survey.partitions_are_whole(surveyed, found.files)
   proof plan_keeps_the_rules(proposal.plan, surveyed, found.files, tuning.sizes)
   compared = proposal.outcomes.map(outcome => alternative(outcome, tuning, work_today))
   proposed = alternative(proposal.proposed, tuning, work_today)

@@ -31,6 +31,23 @@ pub spec fn places_by_folder(surveyed: Survey, files: [File]) -> Bool {
     }
 }
 
+// The members include every file of the dataset that shares a partition with one of them.
+pub spec fn is_whole(members: [File], files: [File], layout: [Text]) -> Bool {
+  every member in members {
+    every file in files {
+      is_stray(file, layout)
+        or file.folder.place.partition(layout) != member.folder.place.partition(layout)
+        or members.has(file)
+    }
+  }
+}
+
+pub proof fn partitions_are_whole(surveyed: Survey, files: [File]) {
+  require places_each_once(surveyed, files), places_by_folder(surveyed, files)
+
+  claim every members in surveyed.partitions.values() { is_whole(members, files, surveyed.layout) }
+}
+
 pub fn of(files: [File], layout: [Text]) -> Survey {
   claim result.layout == layout
   claim places_each_once(result, files)
