@@ -1,12 +1,7 @@
 # Notes
 
 ## Open questions about the spec
-- **What does "any filter on that key" mean when a question names several keys?** Here a filter is a test of one key, and a question is filters joined by `and`. A filter never rules out a file whose key is unknown, but another filter still can. So `season=2024 and team=BOS` opens a file in `season=2024/` that has no team, and skips one in `season=2023/`, as query engines do. On the stricter reading it would open both, and a layout without `team` would have to open every season.
-- **Which spellings are equal?** The spec doesn't say, and README.md lists the ones chosen. They can be wrong for a key, as jerseys 0 and 00 are different, so `--exact KEY` turns them off. Others stay apart, and `=` on one skips the other: `20240105`, `2024.01.05` and `2024-01-05`, `Golden+State` and `Golden State`, `1e-05` and `0.00001`, and two spellings of a time of day. Making them equal would find more, but could merge partitions that really differ.
-- **Is `Null` a value for an exact key?** Here the null markers are null in any case, even with `--exact`, since writers use both `NULL` and `null`. So `name=Null` can't be asked for, and is merged with the files that have no name. If only some spellings were null, a filter would skip the files under the others, against rule 3.
-- **How are other texts ordered?** By their characters, once case and separators are evened out, so `game < G10` skips `G9`, and `player < Dean` skips `DeRozan`. An engine also skips the first, but opens the second. Opening a file whenever any of these orders wants it would count more files as unsure.
-- **How are an exact key's numbers ordered?** As text, 9 is above 10, but someone who asks for `jersey < 10` probably wants 9. Where size and text give different orders, a range filter opens the file as unsure, which keeps rule 4 on either reading.
-- **What are swapped levels?** Here they are the right keys in another order, as in `team=BOS/season=2024`. Values under the wrong key, as in `season=BOS/team=2024`, are taken at their word.
+None.
 
 ## Rules that must always hold
 1. Every data file belongs to exactly one partition or appears among the strays.
@@ -23,12 +18,17 @@
 - A file's size is its length, even if it's sparse. A dataset of 8 EiB or more is refused.
 - Keys ignore case and `%XX` escapes. Folders with no data files are ignored.
 - The layout is the set of keys that most folders have, in its commonest order. Ties go to more files, and then to more keys.
+- Swapped levels are the right keys in another order, as in `team=BOS/season=2024`. Values under the wrong key, as in `season=BOS/team=2024`, are taken at their word.
 - A file in a swapped or respelled folder belongs to the partition that its values give, and questions count it there, even though a query engine might miss it.
 - A file is a stray if its path lacks one of the layout's keys, has another or repeats one, or has a name that isn't `key=value`. Filters still use the keys that it has, unless two levels disagree.
+- A filter tests one key. It never rules out a file whose key is unknown, but another filter of the question still can. So `season=2024 and team=BOS` opens a file in `season=2024/` that has no team, and skips one in `season=2023/`.
+- `Null` and the other null markers are null in any case, even for an exact key.
 - Files with a null value form a partition of their own, which is named `__HIVE_DEFAULT_PARTITION__`. A filter can't ask for null.
 - Numbers are ordered by size and other values as text. A range filter can't order a number against a text, such as `2024` against `2023-24`, so it opens the file as unsure. It does the same for two values that start with a year and first differ in or just after a number, such as `2024-1-5 10:00` and `2024-01-31`, unless those numbers' sizes give the same order as the text.
+- Texts are ordered by their characters, once case and separators are evened out, so `game < G10` skips `G9`, and `player < Dean` skips `DeRozan`.
+- Where size and text give an exact key's numbers different orders, as for 9 and `jersey < 10`, a range filter opens the file as unsure.
 - A number with an exponent needs a point, as in `1.0E-4`, and an exponent that a 64-bit float could have. `1e3` is text, since it may be an id in hex.
-- `20240105` is a number, and isn't equal to the date `2024-01-05`.
+- Only the spellings that README.md lists are equal. Others stay apart, and `=` on one skips the other: `20240105` (a number), `2024.01.05` and `2024-01-05`, `Golden+State` and `Golden State`, `1e-05` and `0.00001`, and two spellings of a time of day.
 - If a name has a `%` that doesn't begin an escape, as `50%` does, none of its escapes are undone. Questions are read in the same way, so the value `FG%above` has to be asked for as `FG%25above`.
 - A made-up question asks for the key's value that has the median number of files.
 - The layouts tried are each run of the top levels, all keys but one, each key alone, the keys that each question uses and those that any does. A tie goes to the layout with more keys.
