@@ -11,6 +11,7 @@ None.
 5. A merge plan loses no file and uses none twice, and no merged file is above the target size.
 6. The survey never reads my rows or changes my dataset.
 7. If part of my dataset couldn't be surveyed, I'm told.
+8. If the proposal would put two of my files at one path, I'm told of that path and all its files, and of no clash that wouldn't happen.
 
 ## Other rules
 - Every regular file is a data file, whatever its extension, unless its name or a folder's starts with `.`, or starts with `_` and has no `=`. Those are counted as hidden.
@@ -34,6 +35,8 @@ None.
 - The layouts tried are each run of the top levels, all keys but one, each key alone, the keys that each question uses and those that any does. A tie goes to the layout with more keys.
 - A merge group has two or more files with the same format, taken in the order of their partitions and names. Strays are never merged or moved, and a merged file's size is taken to be the sum of its sources'.
 - A file's format is its extensions from the last one that's a known way to write rows, such as `csv`, `json` or `parquet` in either case, as in `csv.gz`. If none is known, it's all of them, so `a.BOS.xyz` and `a.LAL.xyz` aren't merged. Counters and dates at either end don't count, as in `a.17.gz` and `a.csv.1`. Files with no extension count as one format.
+- Once the merges are done, a file that's neither a stray nor in a merge group is bound for its partition's folder in the proposed layout, under its own name. A stray stays at its path. A clash is a path, compared byte for byte, where two or more files would end up. It changes no figure, no proposal and no exit code.
+- The clash with most files is listed first, and ties go by path. Those paths, and each clash's files, are in the order of their bytes on the disk.
 - If `--exact` or `--keep` names a key that wasn't found, the run is refused, and the message says if part of the dataset couldn't be surveyed.
 - A partition is named by the commonest spelling of each key and value.
 - `K`, `KB` and `KiB` all mean 1,024 bytes.
