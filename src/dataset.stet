@@ -33,7 +33,11 @@ pub spec fn path_of(file: DataFile) -> [u8] {
 pub fn DataFile.path(self) -> Text {
   claim result.bytes == path_of(self)
 
-  if @folder.path.is_empty() { @name } else { "{@folder.path}/{@name}" }
+  path_in(@folder.path, @name)
+}
+
+pub fn path_in(folder: Str, name: Str) -> Text {
+  if folder.is_empty() { name } else { "{folder}/{name}" }
 }
 
 pub fn total_size(files: [File]) -> Int { files.sum(file => file.size) }

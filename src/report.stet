@@ -2,6 +2,7 @@
 part proofs/report
 
 import json { Json }
+import ./clashes { Clash }
 import ./dataset { File }
 import ./layouts { Misfit }
 import ./listing { Gap, Listing }
@@ -30,6 +31,7 @@ pub data Report {
   layouts: List<Alternative>,
   proposed: Alternative,
   merge_groups: List<FileSet>,
+  name_clashes: List<Clash>,
 }
 
 pub Report is Json { writes_null = true }
@@ -188,6 +190,7 @@ pub fn build(
     layouts: compared,
     proposed,
     merge_groups: merge_groups(proposal.plan, usual),
+    name_clashes: clashes.find(proposal.plan, surveyed.strays, usual),
   }
 }
 

@@ -12,6 +12,7 @@ pub fn render(result: Report, shows_all: Bool) -> Text {
   add_questions(edit out, result)
   add_layouts(edit out, result)
   add_proposal(edit out, result)
+  add_clashes(edit out, result)
   add_merge_groups(edit out, result)
   out.text
 }
@@ -158,6 +159,25 @@ fn add_proposal(edit out: Page, result: Report) {
 
 fn opened(cost: Cost) -> Text { "{counted(cost.files, "file")}, {size(cost.bytes)}" }
 
+fn add_clashes(edit out: Page, result: Report) {
+  clashes = result.name_clashes
+  if clashes.is_empty() { return }
+
+  out.heading("Names that would clash if moved ({clashes.size.with_commas()})")
+  for clash in out.shown(clashes) {
+    out.line("{clash.path}: {counted(clash.files.size, "file")}")
+    add_files(edit out, clash.files)
+  }
+
+  out.note_omitted(clashes)
+}
+
+fn add_files(edit out: Page, paths: [Text]) {
+  if not out.shows_all { return }
+
+  for path in paths { out.line("  {path}") }
+}
+
 fn add_merge_groups(edit out: Page, result: Report) {
   if result.merge_groups.is_empty() { return }
 
@@ -167,9 +187,7 @@ fn add_merge_groups(edit out: Page, result: Report) {
     out.line(
       "{folder_name(group.partition)}: {counted(group.files.size, "file")}, {size(group.bytes)}"
     )
-    if out.shows_all {
-      for path in group.files { out.line("  {path}") }
-    }
+    add_files(edit out, group.files)
   }
 
   out.note_omitted(groups)
