@@ -414,6 +414,7 @@ test "the report agrees with a model of the spec" (
     model.check_findings(result, output.exit_code, files)
     model.check_costs_today(result, files, all_asked)
     model.check_merges(result, files, all_asked)
+    model.check_clashes(result, files)
     model.check_choice(result)
 
     // A layout that wasn't proposed has the figures of the plan that --keep gives for it.
@@ -421,6 +422,7 @@ test "the report agrees with a model of the spec" (
       kept = json.decode<Report>(run_command("{command} --keep '{other.layout.join(",")}'").stdout)
       expect kept.proposed == other
       model.check_merges(kept, files, all_asked)
+      model.check_clashes(kept, files)
     }
   })
 }
@@ -429,7 +431,7 @@ fn files_and_size(count: Int, bytes: Int) -> Text {
   "{count.with_noun("file", "files")}, {printf.format_size(bytes, :binary)}"
 }
 
-test "the text has the same strays, costs and merge groups as the JSON" (
+test "the text has the same strays, costs, clashes and merge groups as the JSON" (
   samples: List<model.Sample>,
   setup: model.Setup,
   all_asked: model.AllAsked,
@@ -461,6 +463,15 @@ test "the text has the same strays, costs and merge groups as the JSON" (
         "Q{index + 1} {files_and_size(now.files, now.bytes)} -> {files_and_size(then.files, then.bytes)}"
       )
     }
+
+    clash_section = lines
+      .split_where(line => line.is_empty())
+      .first_where(section => section[0].starts_with("Names that would clash"))
+    clash_lines = result.name_clashes.flat_map(
+      clash => ["{clash.path}: {clash.files.size} files"] + clash.files
+    )
+    expect (clash_section is none) == clash_lines.is_empty()
+    if clash_section is some(section) { expect section[1..] == clash_lines }
 
     heading = lines.find_where(line => line.starts_with("Merge groups")) else lines.size - 1
     groups = result.merge_groups.sorted_by(group => -group.files.size)

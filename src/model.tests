@@ -65,6 +65,7 @@ pub data Level { key: Text, spelling: Text, value: Int? }
 
 pub data Known {
   folder: Text,
+  name: Text,
   path: Text,
   size: Int,
   format: Format,
@@ -80,12 +81,15 @@ pub fn place(samples: [Sample], setup: Setup) -> List<Known> {
     has_plain_name = sample.flaw == :in_plain_folder
     if has_plain_name { names.insert(1, "old") }
 
+    folder = names.join("/")
     format = sample.format else :csv
     for _ in 0..sample.copies {
-      path = (names + ["{files.size}{format.ending}"]).join("/")
+      // Each folder numbers its own files, as writers do, so names are repeated across folders.
+      name = "{files.count(file => file.folder == folder)}{format.ending}"
       files.push(Known {
-        folder: names.join("/"),
-        path,
+        folder,
+        name,
+        path: (names + [name]).join("/"),
         size: sample.size,
         format,
         levels,
@@ -285,6 +289,26 @@ pub fn check_merges(result: Report, files: [Known], all_asked: [Asked]) {
   // Any two small files fit in the target, so a partition has at most one of a format left over.
   left_over = members.filter(file => file.size < small and not merged.has(file.path))
   expect left_over.group_by(file => (file.partition(layout), file.format)).size == left_over.size
+}
+
+// A member keeps those levels of its partition's name that the proposed layout has.
+fn destination(file: Known, result: Report) -> Text {
+  partition = result.partitions.first_where(each => each.files.has(file.path)) else return file.path
+  levels = partition.partition.split('/').map(level => copy level)
+  kept = result.proposed.layout.flat_map(key => levels.filter(level => level.starts_with("{key}=")))
+  (kept + [file.name]).join("/")
+}
+
+// Moves the files that aren't merged, and compares the paths that get several with the report's.
+pub fn check_clashes(result: Report, files: [Known]) {
+  merged = result.merge_groups.flat_map(group => group.files)
+  expected = files
+    .filter(file => not merged.has(file.path))
+    .group_by(file => destination(file, result))
+    .map((path, arrivals) => (path, sorted_paths(arrivals)))
+    .filter(((_, paths)) => paths.size > 1)
+  expect result.name_clashes.map(clash => (clash.path, clash.files))
+    == expected.sorted_by(((path, paths)) => (-paths.size, path))
 }
 
 fn work(costs: [Cost]) -> Int { costs.sum(cost => cost.bytes + cost.files * open_cost) }

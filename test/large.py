@@ -34,6 +34,12 @@ assert len(report["merge_groups"]) == 250
 for group in report["merge_groups"]:
     assert len(group["files"]) == 400
     assert all(path.startswith(group["partition"] + "/") for path in group["files"])
+assert report["name_clashes"] == []
+
+# With nothing merged, each team's 40 games of a season all have the same ten names.
+clashes = survey("wide", "--small", "0", "--keep", "season,team")["name_clashes"]
+assert len(clashes) == 2500 and all(len(clash["files"]) == 40 for clash in clashes)
+assert sorted(path for clash in clashes for path in clash["files"]) == sorted(paths)
 
 # By default, files below 32 MiB are merged into up to 128 MiB, and opening one costs 4 MiB.
 MIB = 1 << 20
