@@ -101,6 +101,36 @@ test "questions come from options and from a file" with scenarios {
   })
 }
 
+test "a semicolon at the end of a question is dropped" with scenarios {
+  files: List<(Text, Size)> = [
+    ("team=BOS/game=6/a.csv", 20),
+    ("team=BOS/game=7/a.csv", 21),
+    ("team=LAL/game=7/a.csv", 22),
+    ("team=a;b/game=8/a.csv", 23),
+  ]
+  with_dataset(files, () => {
+    input = "game<7;\nteam in (BOS, LAL) ; \nteam='a;b';\n"
+    expect run_command("d -w 'team=BOS;' -q -", input: input).stdout.contains("""
+      Questions
+            question            files  bytes  unsure
+        Q1  team=BOS                2   41 B       0
+        Q2  game<7                  1   20 B       0
+        Q3  team in (BOS, LAL)      3   63 B       0
+        Q4  team='a;b'              1   23 B       0
+      """)
+  })
+}
+
+test "any other semicolon outside quotes is refused" with scenarios {
+  with_dataset(untidy, () => {
+    problem = "a semicolon has to be at the end, or in quotes"
+    expect run_command("d -w 'team=BOS; and game=7'")
+      == refusal(`--where "team=BOS; and game=7", column 9: ` + problem)
+    write_file("asked", "a=1;\na=1;;\n")
+    expect run_command("d -q asked") == refusal("asked, line 2, column 4: {problem}")
+  })
+}
+
 test "with no questions, a middling value of each key is asked for" with scenarios {
   files: List<(Text, Size)> = [
     ("a=1/x", 1),
