@@ -48,3 +48,66 @@ test "any text is read or refused" (text: Text) {
   filters = filters_of("{each("", "a ", "a = ", "a in (")}{text}") catch _ { return }
   expect not filters.is_empty()
 }
+
+// Each | marks a place that's outside quotes.
+table Clause | marked: Str {
+  bare       | "|t|eam|=|B|OS|"
+  compared   | "game| <|= |7|"
+  listed     | "team |not| in |(|a|,| ';'|)|"
+  ranged     | "game bet|ween 1| and| 5|"
+  quoted     | `"it's;"|=|'De''Aaron;'|`
+  quoting    | `team = |'";'|`
+  form_feed  | "team=BOS\u{c}|"
+}
+
+type Clauses = List<Clause> where 1 <= it.size <= 4
+type Blanks = List<Blank> where it.size <= 3
+
+table Blank | text: Str {
+  space     | " "
+  tab       | "\t"
+  line_feed | "\n"
+  carriage  | "\r"
+}
+
+fn pieces_of(clauses: [Clause]) -> List<Text> {
+  clauses.map(clause => clause.marked).join(" and ").split('|').map(piece => copy piece)
+}
+
+type Reading = read_as(Question) | refused(column: Int, message: Text)
+
+fn reading_of(text: Str) -> Reading {
+  reader = Reader { exact_keys: ["team"] }
+  :read_as(parse(text, reader) catch e { return :refused(e.column, e.message) })
+}
+
+test "a question, or the start of one, reads the same with a semicolon at its end" (
+  clauses: Clauses,
+  before: Blanks,
+  after: Blanks,
+) {
+  pieces = pieces_of(clauses)
+  expect reading_of(pieces.join("")) is :read_as(_)
+
+  ending = "{before.map(blank => blank.text).join("")};{after.map(blank => blank.text).join("")}"
+  for count in 0..=pieces.size {
+    text = pieces[..count].join("").trim_end_chars(" ")
+    expect reading_of("{text}{ending}") == reading_of(text)
+  }
+}
+
+test "a semicolon anywhere else outside quotes is refused at its column" (clauses: Clauses) {
+  pieces = pieces_of(clauses)
+  for count in 0..=pieces.size {
+    (start, rest) = (pieces[..count].join(""), pieces[count..].join(""))
+    for ending in ["{rest};", "{rest} and a=1"] {
+      expect reading_of("{start};{ending}") is :refused(column, _) and column == start.size + 1
+    }
+  }
+}
+
+test "a semicolon in quotes is part of the key or the value" {
+  quote = each("'", "\"")
+  expect filters_of("{quote};a;{quote}={quote};b;{quote}") == filters_of("%3Ba%3B=%3Bb%3B")
+  expect reading_of("a={quote}b;") == :refused(6, "expected a closing quote")
+}
