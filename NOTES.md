@@ -12,6 +12,7 @@ None.
 6. The survey never reads my rows or changes my dataset.
 7. If part of my dataset couldn't be surveyed, I'm told.
 8. If the proposal would put two of my files at one path, I'm told of that path and all its files, and of no clash that wouldn't happen.
+9. A semicolon at the end never changes what a question opens.
 
 ## Other rules
 - Every regular file is a data file, whatever its extension, unless its name or a folder's starts with `.`, or starts with `_` and has no `=`. Those are counted as hidden.
@@ -31,6 +32,7 @@ None.
 - A number with an exponent needs a point, as in `1.0E-4`, and an exponent that a 64-bit float could have. `1e3` is text, since it may be an id in hex.
 - Only the spellings that README.md lists are equal. Others stay apart, and `=` on one skips the other: `20240105` (a number), `2024.01.05` and `2024-01-05`, `Golden+State` and `Golden State`, `1e-05` and `0.00001`, and two spellings of a time of day.
 - If a name has a `%` that doesn't begin an escape, as `50%` does, none of its escapes are undone. Questions are read in the same way, so the value `FG%above` has to be asked for as `FG%25above`.
+- One `;` at the end of a question, outside quotes, is dropped with any spaces around it, and the question is read and shown without it. Any other `;` outside quotes is refused at its column, before any other mistake. A line with only a `;` is an empty question, and is refused.
 - A made-up question asks for the key's value that has the median number of files.
 - The layouts tried are each run of the top levels, all keys but one, each key alone, the keys that each question uses and those that any does. A tie goes to the layout with more keys.
 - A merge group has two or more files with the same format, taken in the order of their partitions and names. Strays are never merged or moved, and a merged file's size is taken to be the sum of its sources'.

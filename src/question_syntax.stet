@@ -4,9 +4,12 @@ import ./dataset { Reader }
 import ./questions { Comparison, Filter, Question, Test }
 import ./values { Value }
 
-const word_bytes = ascii_set_where(byte => not " \t\r\n=<>!(),'\"".has(byte))
+const spaces = ascii_set(" \t\r\n")
+const punctuation = ascii_set("=<>!(),;'\"")
+const word_bytes = ascii_set_where(byte => not spaces.has(byte) and not punctuation.has(byte))
 
-pub fn parse(text: Str, reader: Reader) -> Question {
+pub fn parse(typed: Str, reader: Reader) -> Question {
+  text = without_semicolon(typed)
   var input = scan.new(text), filters = List<Filter>()
   loop {
     key = dataset.read_key(parse_word(edit input, "a key"))
@@ -14,6 +17,32 @@ pub fn parse(text: Str, reader: Reader) -> Question {
     if input.skip_to_token() is none { return Question { text: text.trim(), filters } }
     expect_keyword(edit input, "and")
   }
+}
+
+// Drops the semicolon that ends a statement in SQL, and refuses any other that's outside quotes.
+fn without_semicolon(text: Str) -> Str {
+  at = find_semicolon(text) else return text
+  if not text[at + 1..].is_blank() {
+    fail scan.new(text).error_at(at, "a semicolon has to be at the end, or in quotes")
+  }
+
+  text[..at].trim_end_chars(spaces)
+}
+
+// Finds the first that's outside quotes. A doubled quote only closes them and opens them again.
+fn find_semicolon(text: Str) -> Size? {
+  var open_quote: u8? = none
+  for at, byte in text.bytes {
+    if open_quote is some(quote) {
+      if byte == quote { open_quote = none }
+    } else if byte is '\'' | '"' {
+      open_quote = byte
+    } else if byte == ';' {
+      return at
+    }
+  }
+
+  none
 }
 
 // Reads what follows a key. `between` gives two tests.
