@@ -1,5 +1,6 @@
 // These tests run the real main on a simulated machine.
 import printf
+import shlex
 import server/scenarios { CommandResult, run_command, write_file }
 import ./clashes { Clash }
 import ./model
@@ -146,6 +147,35 @@ test "with no questions, a middling value of each key is asked for" with scenari
             question  files  bytes  unsure
         Q1  a=3           2    2 B       0
       """)
+  })
+}
+
+test "a made-up question quotes what --where couldn't read bare" with scenarios {
+  with_dataset([("season=2024/home team=Golden State/player=De'Aaron/a.csv", 20)], () => {
+    expect run_command("d").stdout.contains("""
+      Questions (made up: give your own with --where)
+            question                    files  bytes  unsure
+        Q1  season=2024                     1   20 B       0
+        Q2  'home team'='Golden State'      1   20 B       0
+        Q3  player='De''Aaron'              1   20 B       0
+      """)
+  })
+}
+
+test "a made-up question can be passed to --where" with scenarios {
+  (folder, question) = each(
+    ("team=a;b", "team='a;b'"),
+    ("team=Golden%20State", "team=Golden%20State"),
+    ("team=Golden\u{a0}State", "team='Golden\u{a0}State'"),
+    ("a%3Db==c", "'a=b'='=c'"),
+    ("FG%=50%", "fg%=50%"),
+    ("FG%25above=1", "fg%25above=1"),
+    ("-diff=1", "-diff=1"),
+  )
+  with_dataset([("{folder}/a.csv", 20)], () => {
+    made_up = report_of("d").questions
+    expect made_up.map(answer => answer.question) == [question]
+    expect report_of(shlex.join(["d", "--where", question])).questions == made_up
   })
 }
 
