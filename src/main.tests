@@ -179,6 +179,72 @@ test "a made-up question can be passed to --where" with scenarios {
   })
 }
 
+const name_pieces: List<Text> = [
+  "a",
+  "B",
+  "7",
+  "41",
+  "and",
+  "not",
+  "-",
+  "#",
+  "%",
+  "%25",
+  "%20",
+  "%3D",
+  "%27",
+  "%ff",
+  " ",
+  "\t",
+  "\u{a0}",
+  "\u{2003}",
+  "=",
+  "<",
+  ">",
+  "!",
+  "(",
+  ")",
+  ",",
+  ";",
+  "'",
+  "\"",
+  "\\",
+  "\u{130}",
+  "\u{301}",
+]
+
+type Piece = Int where 0 <= it < name_pieces.size
+type Pieces = List<Piece> where 1 <= it.size <= 4
+
+fn spelled(pieces: Pieces) -> Text { pieces.map(piece => name_pieces[piece]).join("") }
+
+test "any made-up question that can be printed gets the same figures from --where" (
+  key: Pieces,
+  value: Pieces,
+  is_exact: Bool,
+) with scenarios {
+  set_time_limit(120s)
+
+  // The drawn value has the most files, so it's the one that's asked for, unless it's null.
+  level = "{spelled(key)}={spelled(value)}"
+  key_spelling = level.cut('=').0
+  with_dataset(
+    [("{level}/x", 1), ("{level}/y", 2), ("{key_spelling}=other/x", 4), ("z", 8)],
+    () => {
+      has_key = not dataset.read_key(key_spelling).is_empty()
+      command = if is_exact and has_key { shlex.join(["d", "--exact={key_spelling}"]) } else { "d" }
+      made_up = report_of(command).questions
+      expect made_up.size == Int(has_key)
+      for answer in made_up {
+        if printf.replace_control_chars(answer.question) != answer.question { continue }
+        expect run_command(command).stdout.contains("  Q1  {answer.question}  ")
+        result = run_command("{command} --json --where {shlex.quote(answer.question)}")
+        expect result.stderr == "" and json.decode<Report>(result.stdout).questions == made_up
+      }
+    },
+  )
+}
+
 test "a question is made up for every key, and the layouts show their average" with scenarios {
   with_dataset([("a=1/b=1/x", 10), ("a=1/b=2/x", 30)], () => {
     output = run_command("d").stdout
