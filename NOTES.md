@@ -13,6 +13,7 @@ None.
 7. If part of my dataset couldn't be surveyed, I'm told.
 8. If the proposal would put two of my files at one path, I'm told of that path and all its files, and of no clash that wouldn't happen.
 9. A semicolon at the end never changes what a question opens.
+10. A made-up question that can be printed as it is gets the same figures when I pass it to `--where`.
 
 ## Other rules
 - Every regular file is a data file, whatever its extension, unless its name or a folder's starts with `.`, or starts with `_` and has no `=`. Those are counted as hidden.
@@ -33,7 +34,8 @@ None.
 - Only the spellings that README.md lists are equal. Others stay apart, and `=` on one skips the other: `20240105` (a number), `2024.01.05` and `2024-01-05`, `Golden+State` and `Golden State`, `1e-05` and `0.00001`, and two spellings of a time of day.
 - If a name has a `%` that doesn't begin an escape, as `50%` does, none of its escapes are undone. Questions are read in the same way, so the value `FG%above` has to be asked for as `FG%25above`.
 - One `;` at the end of a question, outside quotes, is dropped with any spaces around it, and the question is read and shown without it. Any other `;` outside quotes is refused at its column, before any other mistake. A line with only a `;` is an empty question, and is refused.
-- A made-up question asks for the key's value that has the median number of files.
+- A made-up question asks for the key's value that has the median number of files. A key or value that has white space (by Unicode) or any of `= < > ! ( ) , ; ' "` goes in single quotes, with each `'` doubled, and others stay bare. A key that would be read as having escapes has each `%` written `%25`.
+- `--where` takes the next argument as its question even if that starts with a dash, since a key can.
 - The layouts tried are each run of the top levels, all keys but one, each key alone, the keys that each question uses and those that any does. A tie goes to the layout with more keys.
 - A merge group has two or more files with the same format, taken in the order of their partitions and names. Strays are never merged or moved, and a merged file's size is taken to be the sum of its sources'.
 - A file's format is its extensions from the last one that's a known way to write rows, such as `csv`, `json` or `parquet` in either case, as in `csv.gz`. If none is known, it's all of them, so `a.BOS.xyz` and `a.LAL.xyz` aren't merged. Counters and dates at either end don't count, as in `a.17.gz` and `a.csv.1`. Files with no extension count as one format.

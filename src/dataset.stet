@@ -55,6 +55,11 @@ fn unescape(spelling: Str) -> Text {
 
 pub fn read_key(spelling: Str) -> Text { unicode.name_key(unescape(spelling)) }
 
+// Returns a spelling that `read_key` reads as this key, whose own escapes are already undone.
+pub fn spell_key(key: Str) -> Text {
+  if unescape(key) == key { key } else { key.replace("%", "%25") }
+}
+
 // Returns none if the spelling stands for a missing value.
 pub fn Reader.value(self, key: Str, spelling: Str) -> Value? {
   text = unescape(spelling)

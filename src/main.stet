@@ -20,7 +20,7 @@ claim never uses files except [listing.list, read_questions]
 // Surveys a dataset that's split into key=value folders.
 data Options {
   dataset: cli.File,
-  filters: List<Text>,  // a sample question, such as "season=2024 and team in (BOS, LAL)"
+  filters: List<cli.AnyText>,  // a sample question, such as "season=2024 and team in (BOS, LAL)"
   questions: cli.FileOrDash?,  // a file with a question on each line
   layout: Text?,  // the keys that it should be split by, as in season,team (default: the commonest)
   exact: List<Text>,  // a key whose values are equal only if they're spelled the same
@@ -85,7 +85,8 @@ fn read_questions(options: Options, reader: Reader) -> List<Question> {
   claim never uses files except [io.reader_or_stdin, io.Reader.read_all]
   claim before io.reader_or_stdin(path) { options.questions is some(file) and path == file.path() }
 
-  var asked = options.filters.map(text => read_question("--where \"{text}\"", text, reader))
+  var asked =
+    options.filters.map(each => read_question("--where \"{each.text()}\"", each.text(), reader))
   file = options.questions else return asked
 
   contents = io.reader_or_stdin(file.path()).read_all()

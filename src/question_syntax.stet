@@ -19,6 +19,13 @@ pub fn parse(typed: Str, reader: Reader) -> Question {
   }
 }
 
+// Writes a key's or a value's spelling so that `parse` reads it back.
+pub fn write_word(spelling: Str) -> Text {
+  needs_quotes =
+    spelling.find_in(punctuation) is not none or spelling.chars.any(char => char.is_space())
+  if needs_quotes { "'{spelling.replace("'", "''")}'" } else { spelling }
+}
+
 // Drops the semicolon that ends a statement in SQL, and refuses any other that's outside quotes.
 fn without_semicolon(text: Str) -> Str {
   at = find_semicolon(text) else return text

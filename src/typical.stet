@@ -1,5 +1,7 @@
 // Makes up questions, for a run that's given none.
+import ./dataset
 import ./places { Binding }
+import ./question_syntax { write_word }
 import ./questions { Filter, Question }
 import ./spellings { UsualSpellings }
 import ./survey { Survey }
@@ -9,7 +11,8 @@ import ./values { Value }
 pub fn questions_for(surveyed: Survey, usual: UsualSpellings) -> List<Question> {
   surveyed.layout.filter_map(key => {
     value = try median_value(surveyed, key)
-    text = "{key}={usual.value(Binding { key, value })}"
+    spelling = usual.value(Binding { key, value })
+    text = "{write_word(dataset.spell_key(key))}={write_word(spelling)}"
     Question { text, filters: [Filter { key, test: :one_of([value]) }] }
   })
 }

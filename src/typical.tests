@@ -1,5 +1,4 @@
 import ./dataset { Reader }
-import ./question_syntax
 import ./samples
 
 fn made_up_for(key: Str, value: Str) -> List<Question> {
