@@ -3,17 +3,91 @@ import system { raw_name_bytes }
 import ./dataset { File }
 import ./merges { Plan }
 import ./spellings { UsualSpellings }
+import ./survey
 
 // `files` has today's paths of the files that would end up at `path`.
 pub data Clash { path: Text, files: List<Text> }
 
+// What decides where a file goes: today's layout, the proposed one, and how partitions are named.
+pub data Move { today: List<Text>, proposed: List<Text>, usual: UsualSpellings }
+
+// A stray stays where it is, and any other file goes to its partition's folder.
+pub spec fn folder_after(move: Move, file: File) -> Text {
+  if survey.is_stray(file, move.today) {
+    file.folder.path
+  } else {
+    move.usual.path(file.folder.place.partition(move.proposed), move.proposed)
+  }
+}
+
+pub spec fn bound_for(folder: Text, files: [File], move: Move) -> [File] {
+  files.filter(file => folder_after(move, file) == folder)
+}
+
+pub spec fn named(name: Text, files: [File]) -> [File] { files.filter(file => file.name == name) }
+
+// The clash is at this folder and name, and shows just these files, of which there are several.
+pub spec fn shows(clash: Clash, folder: Text, name: Text, files: [File]) -> Bool {
+  opaque
+
+  files.size > 1
+    and clash.path.bytes == dataset.joined(folder, name)
+    and is_permutation(clash.files, files.map(file => file.path()))
+}
+
+// Wherever several of the files would end up under one name, there's a clash that shows them all.
+pub spec fn misses_none(clashes: [Clash], files: [File], move: Move) -> Bool {
+  every folder: Text, name: Text {
+    namesakes = named(name, bound_for(folder, files, move))
+    namesakes.size <= 1 or any clash in clashes { shows(clash, folder, name, namesakes) }
+  }
+}
+
+// Each of the clashes would happen, to the very files that it shows.
+pub spec fn invents_none(clashes: [Clash], files: [File], move: Move) -> Bool {
+  every clash in clashes {
+    any folder: Text, name: Text {
+      shows(clash, folder, name, named(name, bound_for(folder, files, move)))
+    }
+  }
+}
+
+pub spec fn unmerged(plan: Plan, strays: [File]) -> [File] {
+  strays + plan.partitions.flat_map(partition => partition.unmerged())
+}
+
+// The move takes the files just where the plan has them.
+pub spec fn carries_out(move: Move, plan: Plan, strays: [File], usual: UsualSpellings) -> Bool {
+  every file in strays { folder_after(move, file) == file.folder.path }
+    and every partition in plan.partitions {
+      every file in partition.unmerged() {
+        folder_after(move, file) == usual.path(partition.place, plan.layout)
+      }
+    }
+}
+
 // The clash with most files comes first. Paths are ordered by their bytes on the disk, which isn't
 // their order as text if they aren't UTF-8.
 pub fn find(plan: Plan, strays: [File], usual: UsualSpellings) -> List<Clash> {
+  claim every move: Move {
+    if carries_out(move, plan, strays, usual) {
+      misses_none(result, unmerged(plan, strays), move)
+        and invents_none(result, unmerged(plan, strays), move)
+    }
+  }
+
   // Going a folder at a time saves holding a new path for every file.
-  var clashes = List<Clash>()
-  for folder, files in unmerged_by_folder(plan, strays, usual) {
-    clashes.append(clashes_in(folder, files))
+  folders = unmerged_by_folder(plan, strays, usual)
+  clashes = folders.entry_list().flat_map(entry => clashes_in(entry.key, entry.value))
+  prove every folder: Text, name: Text {
+    namesakes = named(name, folders.get(folder) else [])
+    namesakes.size <= 1 or any clash in clashes { shows(clash, folder, name, namesakes) }
+  }
+
+  prove every clash in clashes {
+    any folder: Text, name: Text {
+      shows(clash, folder, name, named(name, folders.get(folder) else []))
+    }
   }
 
   clashes.sorted_by(clash => (-clash.files.size, raw_name_bytes(clash.path)))
@@ -21,25 +95,48 @@ pub fn find(plan: Plan, strays: [File], usual: UsualSpellings) -> List<Clash> {
 
 // Returns the files that aren't merged, by the folder that they'd end up in. Strays stay put.
 fn unmerged_by_folder(plan: Plan, strays: [File], usual: UsualSpellings) -> Map<Text, List<File>> {
-  var folders = strays.group_by(file => file.folder.path)
-  for partition in plan.partitions {
-    edit files = folders.get_or_insert(usual.path(partition.place, plan.layout), [])
-    for output in partition.outputs {
-      if output.sources is [file] { files.push(file) }
+  claim every move: Move, folder: Text {
+    if carries_out(move, plan, strays, usual) {
+      identical(result.get(folder) else [], bound_for(folder, unmerged(plan, strays), move))
     }
+  }
+
+  var folders = strays.group_by(file => file.folder.path)
+  for at, partition in plan.partitions {
+    invariant every move: Move, folder: Text {
+      if carries_out(move, plan, strays, usual) {
+        identical(
+          folders.get(folder) else [],
+          bound_for(folder, strays + plan.partitions[..at].flat_map(each => each.unmerged()), move),
+        )
+      }
+    }
+
+    folders.get_or_insert(usual.path(partition.place, plan.layout), []).append(partition.unmerged())
   }
 
   folders
 }
 
 fn clashes_in(folder: Str, files: [File]) -> List<Clash> {
-  var clashes = List<Clash>()
-  for name, namesakes in files.group_by(file => file.name) {
-    if namesakes.size > 1 {
-      paths = namesakes.map(file => file.path()).sorted_by(path => raw_name_bytes(path))
-      clashes.push(Clash { path: dataset.path_in(folder, name), files: paths })
-    }
+  claim every name: Text {
+    named(name, files).size <= 1
+      or any clash in result { shows(clash, folder, name, named(name, files)) }
   }
 
-  clashes
+  claim every clash in result {
+    any name: Text { shows(clash, folder, name, named(name, files)) }
+  }
+
+  groups = files.group_by(file => file.name).entry_list()
+  groups
+    .filter(group => group.value.size > 1)
+    .map(group => clash_at(folder, group.key, group.value))
+}
+
+fn clash_at(folder: Str, name: Str, files: [File]) -> Clash {
+  claim if files.size > 1 { shows(result, folder, name, files) }
+
+  paths = files.map(file => file.path()).sorted_by(path => raw_name_bytes(path))
+  Clash { path: dataset.path_in(folder, name), files: paths }
 }

@@ -22,13 +22,11 @@ pub data DataFile { folder: Frozen<Folder>, name: Text, size: ByteCount }
 // Partitions and merge plans all refer to the same files, which can number millions.
 pub type File = Frozen<DataFile>
 
-pub spec fn path_of(file: DataFile) -> [u8] {
-  if file.folder.path.is_empty() {
-    file.name.bytes
-  } else {
-    file.folder.path.bytes + ['/'] + file.name.bytes
-  }
+pub spec fn joined(folder: Str, name: Str) -> [u8] {
+  if folder.is_empty() { name.bytes } else { folder.bytes + ['/'] + name.bytes }
 }
+
+pub spec fn path_of(file: DataFile) -> [u8] { joined(file.folder.path, file.name) }
 
 pub fn DataFile.path(self) -> Text {
   claim result.bytes == path_of(self)

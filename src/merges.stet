@@ -132,6 +132,11 @@ pub spec fn outputs_opened(question: Question, plan: Plan) -> Int {
   plan.partitions.sum(each => if_opened(question, each.place, each.outputs.size))
 }
 
+// The files that keep their own names, since they're in no merge group.
+pub fn Partition.unmerged(self) -> List<File> {
+  @outputs.filter_map(output => if output.sources is [file] { file } else { none })
+}
+
 pub fn Plan.file_count(self) -> Int { @partitions.sum(partition => partition.outputs.size) }
 
 // What a question would cost afterward. Strays stay where they are.
