@@ -1,7 +1,7 @@
 # Notes
 
 ## Open questions about the spec
-None.
+- **Should a file clash with something that isn't a data file?** Here it doesn't, since a clash is a path where two or more files would end up. So in a flat layout, a file named `old` isn't listed when there's a stray `old/x`. Nor is a file that's bound for the path of a link, though the link is listed as not surveyed.
 
 ## Rules that must always hold
 1. Every data file belongs to exactly one partition or appears among the strays.

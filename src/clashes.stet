@@ -8,7 +8,7 @@ import ./survey
 // `files` has today's paths of the files that would end up at `path`.
 pub data Clash { path: Text, files: List<Text> }
 
-// What decides where a file goes: today's layout, the proposed one, and how partitions are named.
+// For claims: today's layout, the proposed one and the partitions' names decide where a file goes.
 pub data Move { today: List<Text>, proposed: List<Text>, usual: UsualSpellings }
 
 // A stray stays where it is, and any other file goes to its partition's folder.

@@ -2,15 +2,18 @@
 part proofs/report
 
 import json { Json }
-import ./clashes { Clash }
+import ./clashes { Clash, Move }
 import ./dataset { File }
 import ./layouts { Misfit }
 import ./listing { Gap, Listing }
 import ./merges { Plan }
-import ./packing { Sizes }
+import ./packing { Output, Sizes }
+import ./proofs/sums { sum_of_flat_map }
 import ./proposals { Outcome, Tuning, exact_work }
 import ./questions { Cost, Question }
-import ./report_rules { are_members, count_with_path, is_achievable, share_a_partition, shows }
+import ./report_rules {
+  are_left, are_members, count_with_path, is_achievable, share_a_partition, shows,
+}
 import ./spellings { UsualSpellings, Variants }
 import ./survey { Survey }
 import ./typical
@@ -107,6 +110,19 @@ pub fn build(
   claim result.proposed.files
     == found.files.size - result.merge_groups.sum(group => group.files.size - 1)
 
+  // If the proposal would put several files at one path, they're all shown, and nothing else is.
+  claim any left: List<File> {
+    move = Move {
+      today: layout,
+      proposed: result.proposed.layout,
+      usual: spellings.collect(found.files).usual(),
+    }
+
+    are_left(left, result.merge_groups, found.files)
+      and clashes.misses_none(result.name_clashes, left, move)
+      and clashes.invents_none(result.name_clashes, left, move)
+  }
+
   // No layout looks better than it would be.
   claim is_achievable(result.proposed, found.files, layout, given, tuning.sizes)
   claim every each in result.layouts {
@@ -174,6 +190,16 @@ pub fn build(
     )
   }
 
+  groups = merge_groups(proposal.plan, usual)
+  name_clashes = clashes.find(proposal.plan, surveyed.strays, usual)
+  spec move = Move { today: layout, proposed: proposed.layout, usual }
+  spec left = clashes.unmerged(proposal.plan, surveyed.strays)
+  proof unmerged_are_the_rest(proposal.plan, surveyed, found.files, tuning.sizes)
+  proof move_follows_the_plan(move, proposal.plan, surveyed, found.files, tuning.sizes)
+  prove are_left(left, groups, found.files)
+  prove clashes.misses_none(name_clashes, left, move)
+    and clashes.invents_none(name_clashes, left, move)
+
   Report {
     files: found.files.size,
     bytes: dataset.total_size(found.files),
@@ -189,8 +215,8 @@ pub fn build(
     questions: answers,
     layouts: compared,
     proposed,
-    merge_groups: merge_groups(proposal.plan, usual),
-    name_clashes: clashes.find(proposal.plan, surveyed.strays, usual),
+    merge_groups: groups,
+    name_clashes,
   }
 }
 
@@ -263,6 +289,16 @@ fn merge_groups(plan: Plan, usual: UsualSpellings) -> List<FileSet> {
     result.sum(group => group.files.count_of(path)) <= plan.partitions.sum(
       partition => partition.outputs.sum(output => count_with_path(output.sources, path))
     )
+  }
+
+  claim every path: Text {
+    result.sum(group => group.files.count_of(path))
+      == plan.partitions.sum(
+        partition => merged_total(
+          partition.outputs,
+          file => if dataset.path_of(file.value) == path.bytes { 1 } else { 0 },
+        )
+      )
   }
 
   claim result.sum(group => group.files.size - 1) == plan.partitions.sum(

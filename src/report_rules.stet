@@ -28,6 +28,14 @@ pub spec fn share_a_partition(files: [File], layout: [Text]) -> Bool {
   }
 }
 
+// They're the dataset's files that are in no merge group.
+pub spec fn are_left(files: [File], groups: [FileSet], all_files: [File]) -> Bool {
+  (every file in files { all_files.has(file) }) and every path: Text {
+    count_with_path(files, path) + groups.sum(group => group.files.count_of(path))
+      == count_with_path(all_files, path)
+  }
+}
+
 // The figures are those of a plan that moves and merges the members by the rules. Strays stay put.
 pub spec fn is_achievable(
   figures: Alternative,

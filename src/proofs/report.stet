@@ -46,6 +46,91 @@ proof fn plan_keeps_the_rules(plan: Plan, surveyed: Survey, files: [File], sizes
   }
 }
 
+// Each of the dataset's files is either merged or checked for clashes.
+proof fn unmerged_are_the_rest(plan: Plan, surveyed: Survey, files: [File], sizes: Sizes) {
+  require survey.places_each_once(surveyed, files), survey.places_by_folder(surveyed, files)
+  require merges.has_valid_groups(plan, sizes),
+    merges.uses_each_once(plan, survey.members_of(surveyed))
+
+  claim every file in clashes.unmerged(plan, surveyed.strays) { files.has(file) }
+  claim clashes.unmerged(plan, surveyed.strays).size <= files.size by {
+    unmerged_and_merged_add_up(plan, surveyed, files, _ => 1)
+  }
+
+  claim every path: Text {
+    count_with_path(clashes.unmerged(plan, surveyed.strays), path)
+        + plan.partitions.sum(
+          partition => merged_total(
+            partition.outputs,
+            file => if dataset.path_of(file.value) == path.bytes { 1 } else { 0 },
+          )
+        )
+      == count_with_path(files, path)
+  } by {
+    unmerged_and_merged_add_up(
+      plan,
+      surveyed,
+      files,
+      file => if dataset.path_of(file.value) == path.bytes { 1 } else { 0 },
+    )
+  }
+
+  plan_keeps_the_rules(plan, surveyed, files, sizes)
+}
+
+spec fn merged_total(outputs: [Output], f: fn(File) -> Int) -> Int {
+  outputs.sum(output => if output.sources.size > 1 { output.sources.sum(f) } else { 0 })
+}
+
+proof fn unmerged_and_merged_add_up(
+  plan: Plan,
+  surveyed: Survey,
+  files: [File],
+  f: fn(File) -> Int,
+) {
+  require survey.places_each_once(surveyed, files),
+    merges.uses_each_once(plan, survey.members_of(surveyed))
+
+  claim clashes.unmerged(plan, surveyed.strays).sum(f)
+      + plan.partitions.sum(partition => merged_total(partition.outputs, f))
+    == files.sum(f)
+
+  merges.totals_are_kept(plan, survey.members_of(surveyed), f)
+  survey.totals_split(surveyed, files, f)
+  sum_of_flat_map(plan.partitions, partition => partition.unmerged(), f)
+  prove every partition in plan.partitions {
+    partition.unmerged().sum(f) + merged_total(partition.outputs, f)
+      == partition.outputs.sum(output => output.sources.sum(f))
+  } by {
+    outputs_split(partition.outputs, f)
+  }
+}
+
+proof fn outputs_split(outputs: [Output], f: fn(File) -> Int) {
+  claim outputs.filter_map(output => if output.sources is [file] { file } else { none }).sum(f)
+      + merged_total(outputs, f)
+    == outputs.sum(output => output.sources.sum(f))
+
+  if outputs.size > 0 { outputs_split(outputs[..outputs.size - 1], f) }
+}
+
+proof fn move_follows_the_plan(
+  move: Move,
+  plan: Plan,
+  surveyed: Survey,
+  files: [File],
+  sizes: Sizes,
+) {
+  require survey.places_each_once(surveyed, files), survey.places_by_folder(surveyed, files)
+  require merges.has_valid_groups(plan, sizes),
+    merges.uses_each_once(plan, survey.members_of(surveyed))
+  require move.today == surveyed.layout, move.proposed == plan.layout
+
+  claim clashes.carries_out(move, plan, surveyed.strays, move.usual)
+
+  plan_keeps_the_rules(plan, surveyed, files, sizes)
+}
+
 // Does the same for a layout's figures. `asked` is `given`, or the questions made up in its place.
 proof fn outcome_is_achievable(
   shown: Alternative,
