@@ -1,7 +1,7 @@
 # Notes
 
 ## Open questions about the spec
-- **Should a file clash with something that isn't a data file?** Here it doesn't, since a clash is a path where two or more files would end up. So in a flat layout, a file named `old` isn't listed when there's a stray `old/x`. Nor is a file that's bound for the path of a link, though the link is listed as not surveyed.
+- **Should the steps allow for a disk that ignores case, or for mount points?** Here they don't. Paths are compared byte for byte, as they are for clashes, and an emptied folder is removed even if it's a mount point.
 
 ## Rules that must always hold
 1. Every data file belongs to exactly one partition or appears among the strays.
@@ -14,6 +14,10 @@
 8. If the proposal would put two of my files at one path, I'm told of that path and all its files, and of no clash that wouldn't happen.
 9. A semicolon at the end never changes what a question opens.
 10. A made-up question that can be printed as it is gets the same figures when I pass it to `--where`.
+11. Taken in order, every step can be done, and none overwrites anything. Wherever I stop between steps, the rows of each of my files are in exactly one file.
+12. After the last step, each question opens just the files and bytes that the report promised, if a merged file's size is the sum of its sources'.
+13. Every value that a file's path gives today is in its new path or among its columns.
+14. No step touches a stray or a hidden name.
 
 ## Other rules
 - Every regular file is a data file, whatever its extension, unless its name or a folder's starts with `.`, or starts with `_` and has no `=`. Those are counted as hidden.
@@ -39,9 +43,13 @@
 - The layouts tried are each run of the top levels, all keys but one, each key alone, the keys that each question uses and those that any does. A tie goes to the layout with more keys.
 - A merge group has two or more files with the same format, taken in the order of their partitions and names. Strays are never merged or moved, and a merged file's size is taken to be the sum of its sources'.
 - A file's format is its extensions from the last one that's a known way to write rows, such as `csv`, `json` or `parquet` in either case, as in `csv.gz`. If none is known, it's all of them, so `a.BOS.xyz` and `a.LAL.xyz` aren't merged. Counters and dates at either end don't count, as in `a.17.gz` and `a.csv.1`. Files with no extension count as one format.
-- Once the merges are done, a file that's neither a stray nor in a merge group is bound for its partition's folder in the proposed layout, under its own name. A stray stays at its path. A clash is a path, compared byte for byte, where two or more files would end up. It changes no figure, no proposal and no exit code.
+- Once the merges are done, a file that's neither a stray nor in a merge group is bound for its partition's folder in the proposed layout, under its own name. A stray stays at its path. A clash is a path, compared byte for byte, where two or more data files would end up, so a folder or a link is never part of one. It changes no figure, no proposal and no exit code.
 - The clash with most files is listed first, and ties go by path. Those paths, and each clash's files, are in the order of their bytes on the disk.
 - If `--exact` or `--keep` names a key that wasn't found, the run is refused, and the message says if part of the dataset couldn't be surveyed.
+- `--steps` lists the merges in the order of the report's `merge_groups`, then the moves in the byte order of today's paths, and then the removes in reverse byte order. A file that's already in its folder isn't moved. A folder is removed only if the steps emptied it, so one that holds a hidden name or a folder that was empty already stays.
+- A merged file is `merged-N`, with a dot and its format if it has one, and N from 1. A moved file keeps its name if nothing, not even an empty folder, is at that path when its turn comes. Otherwise `-N` goes before its first dot, or at the end, with N from 2. N is the lowest for which nothing in that folder has the name today, no unmerged file that's bound for it has the name, and no earlier step gave it.
+- A source's columns are the keys that the proposal drops, in the order of today's layout. Keys and values have their commonest spellings in the whole dataset, with `%XX` escapes undone.
+- With `--steps`, a survey that's incomplete exits with 3 and names the first path that it missed, even if `--exact` or `--keep` would be refused too. Otherwise the first step that a stray is in the way of, or that needs a new name of over 255 bytes on the disk, refuses the whole run with 2.
 - A partition is named by the commonest spelling of each key and value.
 - `K`, `KB` and `KiB` all mean 1,024 bytes.
 - In text, control characters and bytes that aren't UTF-8 show as U+FFFD. In JSON, such a byte `b` is the character U+10FE00 + `b`.
