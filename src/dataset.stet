@@ -38,6 +38,10 @@ pub fn path_in(folder: Str, name: Str) -> Text {
   if folder.is_empty() { name } else { "{folder}/{name}" }
 }
 
+pub fn folder_and_name(path: Str) -> (Str, Str) {
+  if path.cut_last('/') is (folder, some(name)) { (folder, name) } else { ("", path) }
+}
+
 pub fn total_size(files: [File]) -> Int { files.sum(file => file.size) }
 
 pub fn Folder.keys(self) -> List<Text> { @levels.map(level => level.key) }

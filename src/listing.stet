@@ -9,7 +9,8 @@ pub data Gap { path: Text, reason: Text }
 
 pub data Listing {
   files: List<File> = [],
-  hidden: List<Text> = [],  // paths that query engines pass over, such as _SUCCESS
+  folders: List<Text> = [],  // every folder below the top that isn't hidden, even an empty one
+  hidden: List<Text> = [],   // paths that query engines pass over, such as _SUCCESS
   gaps: List<Gap> = [],
 }
 
@@ -75,7 +76,10 @@ fn Lister.visit(edit self, entry: WalkEntry) -> WalkAction {
     return :skip
   }
 
-  if entry.event is :found(:folder) { return :enter }
+  if entry.event is :found(:folder) {
+    @listing.folders.push(path)
+    return :enter
+  }
 
   if entry.event is :failed(reason) {
     @add_failure(path, reason)
@@ -102,12 +106,7 @@ fn Lister.add_file(edit self, path: Str, reported_size: Int) {
   size = ByteCount.of(reported_size) else fail TooLarge {}
   @bytes = @bytes.checked_add(size) else fail TooLarge {}
 
-  (parent, name) = if path.cut_last('/') is (before, some(after)) {
-    (before, after)
-  } else {
-    ("", path)
-  }
-
+  (parent, name) = dataset.folder_and_name(path)
   if not @folders.has(parent) { @folders[parent] = Frozen.of(@reader.folder(parent)) }
   @listing.files.push(Frozen.of(DataFile { folder: @folders[parent], name, size }))
 }

@@ -22,6 +22,11 @@ test "data files are listed in order with their sizes, and hidden names are set 
   expect listing.gaps == []
 }
 
+test "every folder that isn't hidden is listed, even an empty one" {
+  io.make_folders("d/old/empty")
+  expect list("d", Reader {}).folders == ["_id=7", "a=1", "a=1/b=2", "old", "old/empty"]
+}
+
 test "only a name's first character can hide it" (first: u8) {
   expect is_hidden(concat([[first], "part_0.csv"])) == (first is '.' | '_')
   expect is_hidden(concat([[first], "id=7"])) == (first == '.')
