@@ -1,0 +1,52 @@
+// Lists the steps that carry out the proposal.
+import system { raw_name_bytes }
+import ./dataset { File }
+import ./listing { Listing }
+import ./merges { Plan }
+import ./new_names { Namer }
+import ./rehearsals { Rehearsal, Source, Step }
+import ./spellings { UsualSpellings }
+import ./trees
+
+// An unmerged file, and the folder that it's bound for.
+data Move { file: File, folder: Text }
+
+// Returns the merges, then the moves, and then the removes.
+fn carry_out(plan: Plan, found: Listing, usual: UsualSpellings) -> List<Step> {
+  moves = moves_for(plan, usual)
+  var namer = Namer(Set.of(moves.map(move => dataset.path_in(move.folder, move.file.name))))
+  var rehearsal = Rehearsal(trees.of(found))
+
+  for partition in plan.partitions {
+    folder = usual.path(partition.place, plan.layout)
+    for output in partition.outputs {
+      [first, _, ..] = output.sources else continue
+      path = namer.merged_path(folder, first.name, rehearsal)
+      rehearsal.write(path, output.sources.map(file => Source { path: file.path() }))
+    }
+  }
+
+  for move in moves {
+    path = namer.moved_path(move.folder, move.file.name, rehearsal)
+    rehearsal.write(path, [Source { path: move.file.path() }])
+  }
+
+  // In this order, a folder comes after all that's in it.
+  for folder in reverse found.folders.sorted_by(path => raw_name_bytes(path)) {
+    rehearsal.remove_if_emptied(folder)
+  }
+
+  rehearsal.steps
+}
+
+// Leaves out the files that are in their folders already.
+fn moves_for(plan: Plan, usual: UsualSpellings) -> List<Move> {
+  moves = plan.partitions.flat_map(partition => {
+    folder = usual.path(partition.place, plan.layout)
+    partition.unmerged()
+      .filter(file => file.folder.path != folder)
+      .map(file => Move { file, folder })
+  })
+
+  moves.sorted_by(move => raw_name_bytes(move.file.path()))
+}
