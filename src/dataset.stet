@@ -50,7 +50,7 @@ pub fn Folder.keys(self) -> List<Text> { @levels.map(level => level.key) }
 pub data Reader { exact_keys: List<Text> = [] }
 
 // Undoes %XX escapes. A name that wasn't escaped, such as 50%, stays as it is.
-fn unescape(spelling: Str) -> Text {
+pub fn unescape(spelling: Str) -> Text {
   decoded = system.raw_name_bytes(spelling).percent_decode() else return spelling
   system.decode_file_name(decoded)
 }

@@ -72,6 +72,8 @@ pub fn Spellings.usual(self) -> UsualSpellings {
 
 pub type UsualSpellings { keys: Map<Text, Text> = Map(), values: Map<Binding, Text> = Map() }
 
+pub fn UsualSpellings.key(self, key: Str) -> Text { @keys.get(key) else key }
+
 // Requires a binding that's from one of the files.
 pub fn UsualSpellings.value(self, binding: Binding) -> Str { @values[binding] }
 
@@ -84,7 +86,7 @@ pub fn UsualSpellings.path(self, partition: places.Place, layout: [Text]) -> Tex
       "__HIVE_DEFAULT_PARTITION__"
     }
 
-    "{@keys.get(key) else key}={value}"
+    "{@key(key)}={value}"
   })
 
   names.join("/")

@@ -1,9 +1,10 @@
 // Lists the steps that carry out the proposal.
 import system { raw_name_bytes }
-import ./dataset { File }
+import ./dataset { File, unescape }
 import ./listing { Listing }
 import ./merges { Plan }
 import ./new_names { Namer }
+import ./places { Binding }
 import ./rehearsals { Rehearsal, Source, Step }
 import ./spellings { UsualSpellings }
 import ./trees
@@ -12,7 +13,8 @@ import ./trees
 data Move { file: File, folder: Text }
 
 // Returns the merges, then the moves, and then the removes.
-fn carry_out(plan: Plan, found: Listing, usual: UsualSpellings) -> List<Step> {
+fn carry_out(plan: Plan, found: Listing, today: [Text], usual: UsualSpellings) -> List<Step> {
+  dropped = today.filter(key => not plan.layout.has(key))
   moves = moves_for(plan, usual)
   var namer = Namer(Set.of(moves.map(move => dataset.path_in(move.folder, move.file.name))))
   var rehearsal = Rehearsal(trees.of(found))
@@ -22,13 +24,13 @@ fn carry_out(plan: Plan, found: Listing, usual: UsualSpellings) -> List<Step> {
     for output in partition.outputs {
       [first, _, ..] = output.sources else continue
       path = namer.merged_path(folder, first.name, rehearsal)
-      rehearsal.write(path, output.sources.map(file => Source { path: file.path() }))
+      rehearsal.write(path, output.sources.map(file => source(file, dropped, usual)))
     }
   }
 
   for move in moves {
     path = namer.moved_path(move.folder, move.file.name, rehearsal)
-    rehearsal.write(path, [Source { path: move.file.path() }])
+    rehearsal.write(path, [source(move.file, dropped, usual)])
   }
 
   // In this order, a folder comes after all that's in it.
@@ -49,4 +51,15 @@ fn moves_for(plan: Plan, usual: UsualSpellings) -> List<Move> {
   })
 
   moves.sorted_by(move => raw_name_bytes(move.file.path()))
+}
+
+fn source(file: File, dropped: [Text], usual: UsualSpellings) -> Source {
+  columns = Map.of(dropped, key => (unescape(usual.key(key)), column_value(file, key, usual)))
+  Source { path: file.path(), columns }
+}
+
+// Returns none if the value is unknown.
+fn column_value(file: File, key: Str, usual: UsualSpellings) -> Text? {
+  value = try file.folder.place.value_of(key)
+  unescape(usual.value(Binding { key, value }))
 }

@@ -7,7 +7,7 @@ fn steps_for(paths: [Str], kept: [Text], merges_pairs: Bool = false) -> List<Ste
   found = samples.listed(paths)
   members = survey.of(found.files, ["a", "b"]).members()
   plan = merges.plan(members, kept, Sizes { small: if merges_pairs { 2 } else { 0 }, target: 2 })
-  carry_out(plan, found, spellings.collect(found.files).usual())
+  carry_out(plan, found, ["a", "b"], spellings.collect(found.files).usual())
 }
 
 fn paths_of(action: rehearsals.Action, steps: [Step]) -> List<Text> {
@@ -69,4 +69,20 @@ test "moves and removes follow the bytes of whole paths" {
 test "a folder stays if it holds a hidden name, a stray or a folder that was empty already" {
   left = each("a=1/b=1/_SUCCESS", "a=1/b=1/old/x", "a=1/b=1/empty/")
   expect paths_of(:remove, steps_for(["a=1/b=1/x", "a=2/b=1/y", left], [])) == ["a=2/b=1", "a=2"]
+}
+
+fn columns_of(step: Step) -> List<(Text, Text?)> {
+  step.sources[0].columns.map((key, value) => (key, value))
+}
+
+test "columns have their commonest spellings, unescaped, in the order of today's layout" {
+  steps = steps_for(["%41=L%20A/b=7/x", "%41=L%20A/b=7/y", "B=07/a=l_a/z", "%41=50%/b=/z"], [])
+  expect columns_of(steps[0]) == [("A", "50%"), ("b", none)]
+  expect steps[3].sources[0].path == "B=07/a=l_a/z"
+  expect columns_of(steps[3]) == [("A", "L A"), ("b", "7")]
+}
+
+test "only the keys that are dropped become columns" {
+  expect columns_of(steps_for(["a=1/b=2/x"], ["b"])[0]) == [("a", "1")]
+  expect columns_of(steps_for(["a=1/b=2/x"], ["b", "a"])[0]) == []
 }
