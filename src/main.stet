@@ -11,7 +11,9 @@ import ./packing { Sizes }
 import ./proposals { Tuning }
 import ./question_syntax
 import ./questions { Question }
+import ./rehearsals { Obstacle }
 import ./report { Report }
+import ./steps { Steps }
 import ./text_report
 
 // Rows are never read: apart from listing the dataset, the program only reads its questions.
@@ -28,7 +30,8 @@ data Options {
   target: Text = "128MiB",  // the largest size of a merged file
   small: Text?,  // merge only files below this size (default: a quarter of the target)
   open_cost: Text = "4MiB",  // how much could be read in the time that it takes to open a file
-  as_json: Bool,  // print the whole report as JSON
+  lists_steps: Bool,  // print the steps that carry out the proposal, in place of the report
+  as_json: Bool,  // print the whole report, or the steps, as JSON
   all: Bool,  // don't shorten long lists
 }
 
@@ -42,6 +45,7 @@ Options is cli.Cli {
   target as "--target SIZE",
   small as "--small SIZE",
   open_cost as "--open-cost SIZE",
+  lists_steps as "--steps",
   as_json as "--json"
 }
 
@@ -100,13 +104,25 @@ fn read_questions(options: Options, reader: Reader) -> List<Question> {
   asked
 }
 
+// Returns none if the whole dataset was surveyed.
+fn describe_gaps(found: Listing) -> Text? {
+  gap = try found.gaps.first()
+  paths = found.gaps.size.with_noun("path", "paths")
+  "{paths} couldn't be surveyed, starting with {text_report.folder_name(gap.path)}: {gap.reason}"
+}
+
 // What an option names may be in a part of the dataset that couldn't be surveyed.
 fn not_found(message: Str, found: Listing) -> Mistake {
-  gap = found.gaps.first() else return Mistake { message }
+  gaps = describe_gaps(found) else return Mistake { message }
+  Mistake { message: "{message}, but {gaps}" }
+}
 
-  paths = found.gaps.size.with_noun("path", "paths")
-  first = "{text_report.folder_name(gap.path)}: {gap.reason}"
-  Mistake { message: "{message}, but {paths} couldn't be surveyed, starting with {first}" }
+fn describe_obstacle(obstacle: Obstacle) -> Text {
+  match obstacle {
+    :file_in_the_way(path, source) => "the stray {path} is where {source} needs a folder"
+    :long_name(path, source) =>
+      "{source} needs {path}, whose name would pass {rehearsals.max_name_bytes} bytes"
+  }
 }
 
 fn run(options: Options) -> u8 {
@@ -142,6 +158,10 @@ fn run(options: Options) -> u8 {
   asked = read_questions(options, reader)
 
   found = listing.list(options.dataset.path(), reader)
+  if options.lists_steps and describe_gaps(found) is some(gaps) {
+    return io.report(3, "tinytables: no steps are listed, since {system.unquoted_line(gaps)}")
+  }
+
   for key in reader.exact_keys {
     if not dataset.has_key(found.files, key) {
       fail not_found("--exact: no folder has the key {key}", found)
@@ -151,6 +171,11 @@ fn run(options: Options) -> u8 {
   layout = given_layout else layouts.infer(found.files)
   if kept is some(keys) and keys.first_where(key => not layout.has(key)) is some(key) {
     fail not_found("--keep: the layout doesn't have the key {key}", found)
+  }
+
+  if options.lists_steps {
+    print_steps(steps.build(found, layout, asked, tuning, kept), options.as_json)
+    return 0
   }
 
   result = report.build(found, layout, asked, tuning, kept)
@@ -164,6 +189,11 @@ fn run(options: Options) -> u8 {
   exit_code(result)
 }
 
+fn print_steps(result: Steps, as_json: Bool) {
+  output = if as_json { json.encode(result) + "\n" } else { text_report.render_steps(result) }
+  io.with_stdout(add => add(output))
+}
+
 fn exit_code(result: Report) -> u8 {
   if not result.not_surveyed.is_empty() { 3 } else if result.is_consistent() { 0 } else { 1 }
 }
@@ -173,6 +203,7 @@ fn main() -> u8 {
   run(options) catch e {
     message = match e {
       Mistake(mistake) => mistake.message
+      Obstacle(obstacle) => "no steps are listed, since {describe_obstacle(obstacle)}"
       io.Error(error) => "{error}"
       listing.TooLarge(_) => "the files' sizes add up to 8 EiB or more"
     }

@@ -1,16 +1,40 @@
 // Lists the steps that carry out the proposal.
+import json { Json }
 import system { raw_name_bytes }
 import ./dataset { File, unescape }
 import ./listing { Listing }
 import ./merges { Plan }
 import ./new_names { Namer }
 import ./places { Binding }
+import ./proposals { Tuning }
+import ./questions { Question }
 import ./rehearsals { Rehearsal, Source, Step }
 import ./spellings { UsualSpellings }
+import ./survey
 import ./trees
+import ./typical
+
+pub data Steps { layout: List<Text>, steps: List<Step> }
+
+pub Steps is Json { writes_null = true }
 
 // An unmerged file, and the folder that it's bound for.
 data Move { file: File, folder: Text }
+
+// The proposal is the one that `report.build` makes of the same arguments.
+pub fn build(
+  found: Listing,
+  layout: [Text],
+  given: List<Question>,
+  tuning: Tuning,
+  chosen: List<Text>?,
+) -> Steps {
+  surveyed = survey.of(found.files, layout)
+  usual = spellings.collect(found.files).usual()
+  asked = if given.is_empty() { typical.questions_for(surveyed, usual) } else { given }
+  plan = proposals.propose(surveyed, asked, tuning, chosen).plan
+  Steps { layout: plan.layout, steps: carry_out(plan, found, layout, usual) }
+}
 
 // Returns the merges, then the moves, and then the removes.
 fn carry_out(plan: Plan, found: Listing, today: [Text], usual: UsualSpellings) -> List<Step> {

@@ -1,9 +1,11 @@
-// Words a report for people.
+// Words a report, or its steps, for people.
 import printf
 import ./page { Page, Row }
 import ./questions { Cost }
+import ./rehearsals { Source }
 import ./report { Alternative, Report }
 import ./spellings { Variants }
+import ./steps { Steps }
 
 pub fn render(result: Report, shows_all: Bool) -> Text {
   var out = Page.new(shows_all)
@@ -192,4 +194,27 @@ fn add_merge_groups(edit out: Page, result: Report) {
 
   out.note_omitted(groups)
   if not out.shows_all { out.line("To see each group's files, add --all.") }
+}
+
+pub fn render_steps(result: Steps) -> Text {
+  var out = Page.new(shows_all: true)
+  out.heading("{counted(result.steps.size, "step")} to {layout_name(result.layout)}")
+  for step in result.steps {
+    out.line(match step.action {
+      :merge => "merge into {step.path}"
+      :move => "move to {step.path}"
+      :remove => "remove {step.path}"
+    })
+
+    for source in step.sources { out.line("  {source_line(source)}") }
+  }
+
+  out.text
+}
+
+fn source_line(source: Source) -> Text {
+  if source.columns.is_empty() { return source.path }
+
+  columns = source.columns.map((key, value) => "{key}={value else "NULL"}")
+  "{source.path}, adding {columns.join(", ")}"
 }
