@@ -4,6 +4,7 @@ import shlex
 import server/scenarios { CommandResult, run_command, write_file }
 import ./clashes { Clash }
 import ./model
+import ./steps_model
 
 // Runs a test's commands on a machine that has files of these sizes in the folder d.
 fn with_dataset(files: [(Text, Size)], scene: fn()) {
@@ -746,13 +747,14 @@ test "an incomplete survey has no steps and exits with 3, whatever else is wrong
   })
 }
 
+fn where_options(all_asked: [model.Asked]) -> Text {
+  all_asked.map(asked => " -w '{asked.map(filter => filter.text).join(" and ")}'").join("")
+}
+
 // Returns the command that surveys a generated dataset.
 fn command_for(files: [model.Known], setup: model.Setup, all_asked: [model.Asked]) -> Text {
   var command = "d --small {model.small} --target {model.target} --open-cost {model.open_cost}"
-  for asked in all_asked {
-    command.add(" -w '{asked.map(filter => filter.text).join(" and ")}'")
-  }
-
+  command.add(where_options(all_asked))
   if setup.is_layout_given { command.add(" --layout {setup.layout().join(",")}") }
   if setup.is_team_exact and files.any(file => file.keys().has("team")) {
     command.add(" --exact team")
@@ -799,6 +801,72 @@ test "the report agrees with a model of the spec" (
       model.check_merges(kept, files, all_asked)
       model.check_clashes(kept, files)
     }
+  })
+}
+
+// Surveys the files that the steps leave, and returns what the questions cost there.
+fn costs_after(
+  rows: Map<Text, List<model.Known>>,
+  setup: model.Setup,
+  all_asked: [model.Asked],
+) -> List<questions.Cost> {
+  write_file("after/_SUCCESS", "")
+  for path, held in rows {
+    write_file("after/{path}", "x".repeat(held.sum(file => file.size)))
+  }
+
+  var command = "after{where_options(all_asked)}"
+  has_teams = rows.any((path, _) => dataset.folder_and_name(path).0.contains("team="))
+  if setup.is_team_exact and has_teams { command.add(" --exact team") }
+  report_of(command).questions.map(answer => answer.cost)
+}
+
+test "the steps agree with a model, can be carried out, and leave what the report promised" (
+  samples: List<model.Sample>,
+  clutter: List<steps_model.Clutter>,
+  setup: model.Setup,
+  all_asked: model.AllAsked,
+  kept: List<u8>?,
+) with scenarios {
+  set_time_limit(120s)
+  today = steps_model.cluttered(model.place(samples, setup), clutter)
+  with_generated(today.files, () => {
+    for path in today.hidden { write_file("d/{path}", "") }
+    for path in today.empty_folders {
+      scenarios.main_host().edit_disk(disk => disk.folders["d/{path}"] = true)
+    }
+
+    var command = command_for(today.files, setup, all_asked)
+    layout = report_of(command).layout
+    if kept is some(picks) and not layout.is_empty() {
+      keys = Set.of(picks.map(pick => layout[pick % layout.size])).keys()
+      command.add(" --keep '{keys.join(",")}'")
+    }
+
+    promised = report_of(command)
+    expected = steps_model.expected_steps(promised, today)
+    output = run_command("{command} --steps --json")
+    if steps_model.first_obstacle(expected, today) is some(stray) {
+      expect promised.strays.any(each => each.path == stray)
+      expect output.exit_code == 2 and output.stdout == ""
+      expect output.stderr.contains("the stray {stray} is")
+      return
+    }
+
+    result = json.decode<Steps>(output.stdout)
+    expect output.exit_code == 0 and result.layout == promised.proposed.layout
+    expect result.steps.map(step => (step.action, step.path, step.sources.map(each => each.path)))
+      == expected
+    for step in result.steps {
+      for source in step.sources {
+        steps_model.check_values(source, step.path, promised, today.files)
+      }
+    }
+
+    rows = steps_model.carry_out(result.steps, today)
+    expect rows.size == promised.proposed.files
+    expect promised.strays.all(stray => rows[stray.path].map(file => file.path) == [stray.path])
+    expect costs_after(rows, setup, all_asked) == promised.proposed.costs
   })
 }
 

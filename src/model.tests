@@ -131,7 +131,7 @@ fn levels_of(sample: Sample, setup: Setup) -> List<Level> {
 
 pub fn Known.keys(self) -> List<Text> { @levels.map(level => level.key) }
 
-fn Known.value_of(self, key: Str) -> Int? {
+pub fn Known.value_of(self, key: Str) -> Int? {
   given = @levels.filter(level => level.key == key)
   first = try given.first()
   if given.all(level => level.value == first.value) { first.value } else { none }
@@ -177,7 +177,7 @@ fn cost_of(asked: [Filter], files: [Known]) -> Cost {
   }
 }
 
-fn named(files: [Known], paths: [Text]) -> List<Known> {
+pub fn named(files: [Known], paths: [Text]) -> List<Known> {
   paths.map(path => files.first_where(file => file.path == path) else panic("no such file"))
 }
 
@@ -292,7 +292,7 @@ pub fn check_merges(result: Report, files: [Known], all_asked: [Asked]) {
 }
 
 // A member keeps those levels of its partition's name that the proposed layout has.
-fn destination(file: Known, result: Report) -> Text {
+pub fn destination(file: Known, result: Report) -> Text {
   partition = result.partitions.first_where(each => each.files.has(file.path)) else return file.path
   levels = partition.partition.split('/').map(level => copy level)
   kept = result.proposed.layout.flat_map(key => levels.filter(level => level.starts_with("{key}=")))
