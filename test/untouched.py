@@ -39,9 +39,9 @@ for path in ["d/a=1/x.csv", "d/a=1/y.csv", "d/a=01/z.parquet", "d/stray.csv", "d
 for folder, _, _ in os.walk("d"):
     assert libc.inotify_add_watch(watcher, folder.encode(), ALL_EVENTS) >= 0
 
-for options in [[], ["--json"], ["--all", "--keep", "", "--where", "a=1"]]:
+for options in [[], ["--json"], ["--all", "--keep", "", "--where", "a=1"], ["--steps"]]:
     run = subprocess.run([os.environ["PROGRAM"], "d", *options], stdout=subprocess.DEVNULL)
-    assert run.returncode == 1
+    assert run.returncode == (0 if "--steps" in options else 1)
     events = events_other_than_listing()
     assert events == [], events
 
