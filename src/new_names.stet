@@ -14,11 +14,15 @@ pub fn Namer.new(take wanted: Set<Text>) -> Namer { Namer { wanted } }
 
 // `source_name` is the name of any of the group's files, which all have one format.
 pub fn Namer.merged_path(edit self, folder: Str, source_name: Str, so_far: Rehearsal) -> Text {
+  claim not so_far.now.has(result)
+
   format = packing.format_of(source_name)
   @numbered_path(folder, if format.is_empty() { "merged" } else { "merged.{format}" }, 1, so_far)
 }
 
 pub fn Namer.moved_path(edit self, folder: Str, name: Str, so_far: Rehearsal) -> Text {
+  claim not so_far.now.has(result)
+
   path = path_in(folder, name)
   if so_far.now.has(path) { @numbered_path(folder, name, 2, so_far) } else { path }
 }

@@ -1,7 +1,8 @@
 // Tries steps on a dataset's paths in memory, so that each one sees what the earlier ones left.
 import system { raw_name_bytes }
 import ./dataset
-import ./trees { Tree }
+import ./step_rules { can_all_be_done, kind_after }
+import ./trees { Kind, Tree }
 
 pub type Action = merge | move | remove
 
@@ -21,6 +22,8 @@ pub type Rehearsal {
   pub readonly now: Tree,
   pub readonly steps: List<Step>,
 }
+  claim every path: Text { @now.kind_at(path) == kind_after(@steps, @today, path) }
+  claim can_all_be_done(@steps, @today)
 
 pub fn Rehearsal.new(take today: Tree) -> Rehearsal { Rehearsal { now: today, today, steps: [] } }
 
@@ -33,8 +36,25 @@ pub fn Rehearsal.write(edit self, take path: Text, take sources: List<Source>) {
   for folder in new_folders { @check_room(folder, sources[0]) }
   @check_room(path, sources[0])
 
-  for source in sources { @now.remove(source.path) }
-  for folder in new_folders { @now.add(folder, :folder) }
+  for at, source in sources {
+    invariant every other: Text {
+      is_gone = sources[..at].any(each => each.path == other)
+      @now.kind_at(other) == if is_gone { none } else { (old @now).kind_at(other) }
+    }
+
+    @now.remove(source.path)
+  }
+
+  spec without_sources = @now
+  for at, folder in new_folders {
+    invariant every other: Text {
+      @now.kind_at(other)
+        == if new_folders[..at].has(other) { Kind.folder } else { without_sources.kind_at(other) }
+    }
+
+    @now.add(folder, :folder)
+  }
+
   @now.add(path, :file)
   @steps.push(Step { action: if sources.size > 1 { :merge } else { :move }, path, sources })
 }

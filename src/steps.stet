@@ -10,8 +10,9 @@ import ./proposals { Tuning }
 import ./questions { Question }
 import ./rehearsals { Rehearsal, Source, Step }
 import ./spellings { UsualSpellings }
+import ./step_rules { can_all_be_done }
 import ./survey
-import ./trees
+import ./trees { Tree }
 import ./typical
 
 pub data Steps { layout: List<Text>, steps: List<Step> }
@@ -29,6 +30,13 @@ pub fn build(
   tuning: Tuning,
   chosen: List<Text>?,
 ) -> Steps {
+  // Taken in order, every step can be done, and none overwrites anything.
+  claim if succeeds {
+    any today: Tree {
+      trees.shows(today, found) and can_all_be_done(result.steps, today)
+    }
+  }
+
   surveyed = survey.of(found.files, layout)
   usual = spellings.collect(found.files).usual()
   asked = if given.is_empty() { typical.questions_for(surveyed, usual) } else { given }
@@ -38,6 +46,10 @@ pub fn build(
 
 // Returns the merges, then the moves, and then the removes.
 fn carry_out(plan: Plan, found: Listing, today: [Text], usual: UsualSpellings) -> List<Step> {
+  claim if succeeds {
+    any tree: Tree { trees.shows(tree, found) and can_all_be_done(result, tree) }
+  }
+
   dropped = today.filter(key => not plan.layout.has(key))
   moves = moves_for(plan, usual)
   var namer = Namer(Set.of(moves.map(move => dataset.path_in(move.folder, move.file.name))))

@@ -1,0 +1,40 @@
+// The terms in which steps are claimed to be safe. They say what the owner's script would do to the
+// disk, and nothing of how names are chosen.
+import ./rehearsals { Step }
+import ./trees { Kind, Tree, folder_of, is_above }
+
+// What's at the path once these steps have been carried out, or none if nothing is.
+pub spec fn kind_after(steps: [Step], today: Tree, path: Text) -> Kind? {
+  last = steps.last() else return today.kind_at(path)
+  if last.action == :remove {
+    if path == last.path { return none }
+  } else {
+    if path == last.path { return :file }
+    if is_above(path, last.path) { return :folder }
+    if last.sources.any(source => source.path == path) { return none }
+  }
+
+  kind_after(steps[..steps.size - 1], today, path)
+}
+
+// A remove finds an empty folder. A merge or a move finds its sources, nothing at its own path, and
+// nothing but folders on the way there.
+pub spec fn can_be_done(step: Step, earlier: [Step], today: Tree) -> Bool {
+  if step.action == :remove {
+    kind_after(earlier, today, step.path) == :folder and every path: Text {
+      folder_of(path) != step.path or kind_after(earlier, today, path) is none
+    }
+  } else {
+    kind_after(earlier, today, step.path) is none
+      and every source in step.sources { kind_after(earlier, today, source.path) == :file }
+      and every path: Text {
+        not is_above(path, step.path) or (kind_after(earlier, today, path) else :folder) == :folder
+      }
+  }
+}
+
+pub spec fn can_all_be_done(steps: [Step], today: Tree) -> Bool {
+  last = steps.last() else return true
+  earlier = steps[..steps.size - 1]
+  can_all_be_done(earlier, today) and can_be_done(last, earlier, today)
+}
