@@ -131,11 +131,23 @@ fn run(options: Options) -> u8 {
     every question_syntax.parse(_, for_questions) returned _ { for_questions == for_folders }
   }
 
-  // The report is of all that was listed and asked, and it's the one that gets printed.
+  // The report is of all that was listed and asked, and it's the one that gets printed. So are the
+  // steps, which also need the survey to be complete.
   claim before report.build(listed, _, given, limits, _) {
     any listing.list returned found { identical(found, listed) }
       and any read_questions returned asked { identical(asked, given) }
       and any read_tuning returned tuning { identical(tuning, limits) }
+  }
+
+  claim before steps.build(listed, _, given, limits, _) {
+    listed.gaps.is_empty()
+      and any listing.list returned found { identical(found, listed) }
+      and any read_questions returned asked { identical(asked, given) }
+      and any read_tuning returned tuning { identical(tuning, limits) }
+  }
+
+  claim before print_steps(shown, _) {
+    any steps.build returned built { identical(built, shown) }
   }
 
   claim before text_report.render(shown, _) {

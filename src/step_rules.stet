@@ -1,6 +1,9 @@
 // The terms in which steps are claimed to be safe. They say what the owner's script would do to the
 // disk, and nothing of how names are chosen.
-import ./rehearsals { Step }
+import ./clashes { Move, folder_after }
+import ./dataset { File }
+import ./rehearsals { Source, Step }
+import ./survey
 import ./trees { Kind, Tree, folder_of, is_above }
 
 // What's at the path once these steps have been carried out, or none if nothing is.
@@ -37,4 +40,34 @@ pub spec fn can_all_be_done(steps: [Step], today: Tree) -> Bool {
   last = steps.last() else return true
   earlier = steps[..steps.size - 1]
   can_all_be_done(earlier, today) and can_be_done(last, earlier, today)
+}
+
+pub spec fn is_of(source: Source, file: File) -> Bool {
+  source.path.bytes == dataset.path_of(file.value)
+}
+
+pub spec fn is_inside(path: Text, folder: Text) -> Bool {
+  folder.is_empty() or is_above(folder, path)
+}
+
+// Each source is a data file that isn't a stray, and it goes to its partition's folder.
+pub spec fn takes_only_members(steps: [Step], files: [File], move: Move) -> Bool {
+  every step in steps {
+    every source in step.sources {
+      any file in files {
+        is_of(source, file)
+          and not survey.is_stray(file, move.today)
+          and is_inside(step.path, folder_after(move, file))
+      }
+    }
+  }
+}
+
+// A file that no step takes is in the right folder already.
+pub spec fn leaves_none_behind(steps: [Step], files: [File], move: Move) -> Bool {
+  every file in files {
+    file.folder.path == folder_after(move, file) or any step in steps {
+      any source in step.sources { is_of(source, file) }
+    }
+  }
 }

@@ -1,17 +1,21 @@
 // Lists the steps that carry out the proposal.
+part proofs/steps
+
 import json { Json }
 import system { raw_name_bytes }
+import ./clashes { Move, folder_after }
 import ./dataset { File, unescape }
 import ./listing { Listing }
 import ./merges { Plan }
 import ./new_names { Namer }
+import ./packing { Sizes }
 import ./places { Binding }
 import ./proposals { Tuning }
 import ./questions { Question }
 import ./rehearsals { Rehearsal, Source, Step }
 import ./spellings { UsualSpellings }
-import ./step_rules { can_all_be_done }
-import ./survey
+import ./step_rules { can_all_be_done, is_inside, is_of, leaves_none_behind, takes_only_members }
+import ./survey { Survey }
 import ./trees { Tree }
 import ./typical
 
@@ -19,8 +23,8 @@ pub data Steps { layout: List<Text>, steps: List<Step> }
 
 pub Steps is Json { writes_null = true }
 
-// An unmerged file, and the folder that it's bound for.
-data Move { file: File, folder: Text }
+// A merge group or an unmerged file, and the folder that it's bound for.
+data Transfer { files: List<File>, folder: Text }
 
 // The proposal is the one that `report.build` makes of the same arguments.
 pub fn build(
@@ -37,36 +41,81 @@ pub fn build(
     }
   }
 
+  // Files go to their partitions' folders and nowhere else, and strays are never touched.
+  claim if succeeds {
+    move = Move {
+      today: layout,
+      proposed: result.layout,
+      usual: spellings.collect(found.files).usual(),
+    }
+
+    takes_only_members(result.steps, found.files, move)
+      and leaves_none_behind(result.steps, found.files, move)
+  }
+
   surveyed = survey.of(found.files, layout)
   usual = spellings.collect(found.files).usual()
   asked = if given.is_empty() { typical.questions_for(surveyed, usual) } else { given }
   plan = proposals.propose(surveyed, asked, tuning, chosen).plan
-  Steps { layout: plan.layout, steps: carry_out(plan, found, layout, usual) }
+  dropped = layout.filter(key => not plan.layout.has(key))
+  transfers = transfers_for(plan, usual)
+  steps = steps_for(transfers, found, dropped, usual)
+  spec move = Move { today: layout, proposed: plan.layout, usual }
+  proof plan_follows_the_move(plan, surveyed, found.files, tuning.sizes, move)
+  proof steps_follow_the_move(steps, transfers, plan, found.files, move)
+  Steps { layout: plan.layout, steps }
 }
 
-// Returns the merges, then the moves, and then the removes.
-fn carry_out(plan: Plan, found: Listing, today: [Text], usual: UsualSpellings) -> List<Step> {
+// Returns the merges and then the moves. A file that's in its folder already needn't move.
+fn transfers_for(plan: Plan, usual: UsualSpellings) -> List<Transfer> {
+  claim are_from(result, plan, usual)
+  claim cover(result, plan, usual)
+
+  transfers = plan.partitions.flat_map(partition => {
+    folder = usual.path(partition.place, plan.layout)
+    partition.outputs.map(output => Transfer { files: output.sources, folder })
+  })
+
+  groups = transfers.filter(each => each.files.size > 1)
+  moves = transfers.filter(each => each.files is [file] and file.folder.path != each.folder)
+  in_order = groups + moves.sorted_by(move => raw_name_bytes(move.files[0].path()))
+  prove cover(transfers, plan, usual)
+  prove every transfer in transfers {
+    every file in transfer.files {
+      file.folder.path == transfer.folder or in_order.has(transfer)
+    }
+  }
+
+  in_order
+}
+
+// Returns a step for each transfer, and then the removes.
+fn steps_for(
+  transfers: [Transfer],
+  found: Listing,
+  dropped: [Text],
+  usual: UsualSpellings,
+) -> List<Step> {
   claim if succeeds {
     any tree: Tree { trees.shows(tree, found) and can_all_be_done(result, tree) }
   }
 
-  dropped = today.filter(key => not plan.layout.has(key))
-  moves = moves_for(plan, usual)
-  var namer = Namer(Set.of(moves.map(move => dataset.path_in(move.folder, move.file.name))))
+  claim if succeeds { carry_out(result, transfers) }
+
+  var namer = Namer(Set.of(transfers.filter_map(transfer => transfer.wanted_path())))
   var rehearsal = Rehearsal(trees.of(found))
+  for at, transfer in transfers {
+    invariant rehearsal.steps.size == at
+    invariant every i in 0..at { carries_out(rehearsal.steps[i], transfers[i]) }
 
-  for partition in plan.partitions {
-    folder = usual.path(partition.place, plan.layout)
-    for output in partition.outputs {
-      [first, _, ..] = output.sources else continue
-      path = namer.merged_path(folder, first.name, rehearsal)
-      rehearsal.write(path, output.sources.map(file => source(file, dropped, usual)))
+    name = transfer.files[0].name
+    path = if transfer.files.size > 1 {
+      namer.merged_path(transfer.folder, name, rehearsal)
+    } else {
+      namer.moved_path(transfer.folder, name, rehearsal)
     }
-  }
 
-  for move in moves {
-    path = namer.moved_path(move.folder, move.file.name, rehearsal)
-    rehearsal.write(path, [source(move.file, dropped, usual)])
+    rehearsal.write(path, transfer.files.map(file => source(file, dropped, usual)))
   }
 
   // In this order, a folder comes after all that's in it.
@@ -77,16 +126,9 @@ fn carry_out(plan: Plan, found: Listing, today: [Text], usual: UsualSpellings) -
   rehearsal.steps
 }
 
-// Leaves out the files that are in their folders already.
-fn moves_for(plan: Plan, usual: UsualSpellings) -> List<Move> {
-  moves = plan.partitions.flat_map(partition => {
-    folder = usual.path(partition.place, plan.layout)
-    partition.unmerged()
-      .filter(file => file.folder.path != folder)
-      .map(file => Move { file, folder })
-  })
-
-  moves.sorted_by(move => raw_name_bytes(move.file.path()))
+// Returns none for a merge group, whose files' names are lost.
+fn Transfer.wanted_path(self) -> Text? {
+  if @files is [file] { dataset.path_in(@folder, file.name) } else { none }
 }
 
 fn source(file: File, dropped: [Text], usual: UsualSpellings) -> Source {

@@ -1,0 +1,113 @@
+// Lemmas that carry the rules from a plan to its transfers, and from those to the steps.
+part of steps
+
+// Each transfer is one of the plan's outputs.
+spec fn are_from(transfers: [Transfer], plan: Plan, usual: UsualSpellings) -> Bool {
+  every transfer in transfers {
+    any partition in plan.partitions {
+      transfer.folder == usual.path(partition.place, plan.layout)
+        and any output in partition.outputs { identical(transfer.files, output.sources) }
+    }
+  }
+}
+
+// Each of the plan's files is in a transfer, unless it's in its folder already.
+spec fn cover(transfers: [Transfer], plan: Plan, usual: UsualSpellings) -> Bool {
+  every partition in plan.partitions {
+    every output in partition.outputs {
+      every file in output.sources {
+        folder = usual.path(partition.place, plan.layout)
+        file.folder.path == folder
+          or any transfer in transfers { transfer.folder == folder and transfer.files.has(file) }
+      }
+    }
+  }
+}
+
+// The step takes just the transfer's files, to its folder.
+spec fn carries_out(step: Step, transfer: Transfer) -> Bool {
+  is_inside(step.path, transfer.folder)
+    and step.sources.size == transfer.files.size
+    and every i, file in transfer.files { is_of(step.sources[i], file) }
+}
+
+spec fn carry_out(steps: [Step], transfers: [Transfer]) -> Bool {
+  steps.size >= transfers.size and every i, step in steps {
+    if i < transfers.size { carries_out(step, transfers[i]) } else { step.sources.is_empty() }
+  }
+}
+
+// The plan has just the files that aren't strays, each in the partition that it's bound for.
+spec fn follows(plan: Plan, files: [File], move: Move) -> Bool {
+  every partition in plan.partitions {
+    every output in partition.outputs {
+      every file in output.sources {
+        files.has(file)
+          and not survey.is_stray(file, move.today)
+          and folder_after(move, file) == move.usual.path(partition.place, plan.layout)
+      }
+    }
+  }
+    and every file in files {
+      survey.is_stray(file, move.today) or any partition in plan.partitions {
+        any output in partition.outputs { output.sources.has(file) }
+      }
+    }
+}
+
+proof fn plan_follows_the_move(
+  plan: Plan,
+  surveyed: Survey,
+  files: [File],
+  sizes: Sizes,
+  move: Move,
+) {
+  require survey.places_each_once(surveyed, files), survey.places_by_folder(surveyed, files)
+  require merges.has_valid_groups(plan, sizes),
+    merges.uses_each_once(plan, survey.members_of(surveyed))
+  require move.today == surveyed.layout, move.proposed == plan.layout
+
+  claim follows(plan, files, move)
+
+  merges.sources_are_from(plan, survey.members_of(surveyed))
+  prove every file in survey.members_of(surveyed) {
+    files.has(file) and not survey.is_stray(file, move.today)
+  }
+
+  prove every file in files {
+    survey.is_stray(file, move.today) or survey.members_of(surveyed).has(file)
+  }
+
+  prove every file in survey.members_of(surveyed) {
+    any partition in plan.partitions {
+      any output in partition.outputs { output.sources.has(file) }
+    }
+  }
+}
+
+proof fn steps_follow_the_move(
+  steps: [Step],
+  transfers: [Transfer],
+  plan: Plan,
+  files: [File],
+  move: Move,
+) {
+  require follows(plan, files, move), carry_out(steps, transfers)
+  require are_from(transfers, plan, move.usual), cover(transfers, plan, move.usual)
+
+  claim takes_only_members(steps, files, move)
+  claim leaves_none_behind(steps, files, move)
+
+  prove every transfer in transfers {
+    every file in transfer.files {
+      files.has(file)
+        and not survey.is_stray(file, move.today)
+        and folder_after(move, file) == transfer.folder
+    }
+  }
+
+  prove every file in files {
+    file.folder.path == folder_after(move, file)
+      or any transfer in transfers { transfer.files.has(file) }
+  }
+}
