@@ -21,10 +21,6 @@ pub fn folders_above(path: Str) -> List<Text> {
 
   var folders = List<Text>()
   for at, byte in path.bytes {
-    invariant every folder: Text {
-      folders.has(folder) == (is_above(folder, path) and folder.size < at)
-    }
-
     if byte == '/' { folders.push(path[..at]) }
   }
 

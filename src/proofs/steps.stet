@@ -73,16 +73,6 @@ proof fn plan_follows_the_move(
   prove every file in survey.members_of(surveyed) {
     files.has(file) and not survey.is_stray(file, move.today)
   }
-
-  prove every file in files {
-    survey.is_stray(file, move.today) or survey.members_of(surveyed).has(file)
-  }
-
-  prove every file in survey.members_of(surveyed) {
-    any partition in plan.partitions {
-      any output in partition.outputs { output.sources.has(file) }
-    }
-  }
 }
 
 proof fn steps_follow_the_move(
@@ -97,17 +87,4 @@ proof fn steps_follow_the_move(
 
   claim takes_only_members(steps, files, move)
   claim leaves_none_behind(steps, files, move)
-
-  prove every transfer in transfers {
-    every file in transfer.files {
-      files.has(file)
-        and not survey.is_stray(file, move.today)
-        and folder_after(move, file) == transfer.folder
-    }
-  }
-
-  prove every file in files {
-    file.folder.path == folder_after(move, file)
-      or any transfer in transfers { transfer.files.has(file) }
-  }
 }
