@@ -50,6 +50,7 @@
 - A merged file is `merged-N`, with a dot and its format if it has one, and N from 1. A moved file keeps its name if nothing, not even an empty folder, is at that path when its turn comes. Otherwise `-N` goes before its first dot, or at the end, with N from 2. N is the lowest for which nothing in that folder has the name today, no unmerged file that's bound for it has the name, and no earlier step gave it.
 - A source's columns are the keys that the proposal drops, in the order of today's layout. Keys and values have their commonest spellings in the whole dataset, with `%XX` escapes undone.
 - With `--steps`, a survey that's incomplete exits with 3 and names the first path that it missed, even if `--exact` or `--keep` would be refused too. Otherwise the first step that a stray is in the way of, or that needs a new name of over 255 bytes on the disk, refuses the whole run with 2.
+- The steps are counted as the report counts things, as in `1 step` and `1,295 steps`.
 - A partition is named by the commonest spelling of each key and value.
 - `K`, `KB` and `KiB` all mean 1,024 bytes.
 - In text, control characters and bytes that aren't UTF-8 show as U+FFFD. In JSON, such a byte `b` is the character U+10FE00 + `b`.
