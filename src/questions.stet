@@ -1,7 +1,8 @@
 // Works out which files a question has to open.
 import ./dataset { File }
 import ./places { Place }
-import ./values { Order, Value, comes_before, have_an_order }
+import ./synonyms { Synonyms }
+import ./values { Order, Value }
 
 pub table Comparison | symbol: Str {
   at_most            | "<="
@@ -19,7 +20,8 @@ table allows(comparison: Comparison, order: Order) -> Bool {
 
 pub type Test = one_of(List<Value>) | none_of(List<Value>) | compare(Comparison, Value)
 
-pub data Filter { key: Text, test: Test }
+// A range needs the key's synonyms, since a value with several codes is at several points in it.
+pub data Filter { key: Text, test: Test, synonyms: Frozen<Synonyms> = Frozen.of(synonyms.of([])) }
 
 // A row answers a question if it passes all of the filters.
 pub data Question { text: Text, filters: List<Filter> }
@@ -31,21 +33,24 @@ fn verdict_of(passes: Bool) -> Verdict {
   if passes { :wanted } else { :ruled_out }
 }
 
-// Whether the test has an answer for this value. Query engines differ on whether the number 2024
-// is above the text 2023-24.
-pub spec fn settles(test: Test, value: Value) -> Bool {
-  if test is :compare(_, bound) { have_an_order(value, bound) } else { true }
+// Whether the filter has an answer for this value. Query engines differ on whether the number 2024
+// is above the text 2023-24, and a team that's both PHO and PHX is on both sides of PHP.
+pub spec fn settles(filter: Filter, value: Value) -> Bool {
+  :compare(_, bound) = filter.test else return true
+  same = filter.synonyms
+  same.are_same(value, bound) or same.is_before(value, bound) or same.is_before(bound, value)
 }
 
 // Whether a row with this value may be wanted. It mustn't call the code that it checks.
-pub spec fn may_pass(test: Test, value: Value) -> Bool {
-  not settles(test, value) or match test {
+pub spec fn may_pass(filter: Filter, value: Value) -> Bool {
+  same = filter.synonyms
+  not settles(filter, value) or match filter.test {
     :one_of(allowed) => allowed.has(value)
     :none_of(excluded) => not excluded.has(value)
-    :compare(:less, bound) => comes_before(value, bound)
-    :compare(:at_most, bound) => comes_before(value, bound) or value == bound
-    :compare(:at_least, bound) => comes_before(bound, value) or value == bound
-    :compare(:greater, bound) => comes_before(bound, value)
+    :compare(:less, bound) => same.is_before(value, bound)
+    :compare(:at_most, bound) => same.is_before(value, bound) or same.are_same(value, bound)
+    :compare(:at_least, bound) => same.is_before(bound, value) or same.are_same(value, bound)
+    :compare(:greater, bound) => same.is_before(bound, value)
   }
 }
 
@@ -55,8 +60,8 @@ pub fn Filter.verdict(self, place: Place) -> Verdict {
 
   // A known key rules out just the values that can't pass.
   claim if place.value_of(@key) is some(known) {
-    (result == :ruled_out) == not may_pass(@test, known)
-      and (result == :unsure) == not settles(@test, known)
+    (result == :ruled_out) == not may_pass(self, known)
+      and (result == :unsure) == not settles(self, known)
   }
 
   value = place.value_of(@key) else return :unsure
@@ -64,7 +69,7 @@ pub fn Filter.verdict(self, place: Place) -> Verdict {
     :one_of(allowed) => verdict_of(allowed.has(value))
     :none_of(excluded) => verdict_of(not excluded.has(value))
     :compare(comparison, bound) => {
-      order = values.compare(value, bound) else return :unsure
+      order = @synonyms.compare(value, bound) else return :unsure
       verdict_of(allows(comparison, order))
     }
   }
@@ -91,7 +96,7 @@ pub spec fn may_answer(question: Question, row: Place) -> Bool {
   opaque
 
   every filter in question.filters {
-    if row.value_of(filter.key) is some(value) { may_pass(filter.test, value) }
+    if row.value_of(filter.key) is some(value) { may_pass(filter, value) }
   }
 }
 

@@ -69,3 +69,42 @@ test "unknown keys are counted, unless another filter rules the file out" {
   expect ask([boston]).cost(files) == Cost { files: 4, bytes: 29, unsure_files: 3 }
   expect ask([boston, latest]).cost(files) == Cost { files: 3, bytes: 21, unsure_files: 2 }
 }
+
+// Each list is written as in "1,2".
+fn verdict_with(lists: [Str], spelling: Str, comparison: Comparison, bound: Str) -> Verdict {
+  same = synonyms.of(lists.map(list => list.split(',').map(code => value(code))))
+  filter = Filter {
+    key: "game",
+    test: :compare(comparison, value(bound)),
+    synonyms: Frozen.of(same),
+  }
+
+  filter.verdict(samples.file("game={spelling}/x").folder.place)
+}
+
+test "a range takes a value's codes as equal" {
+  lists = [each("PHX,PHO", "PHO,PHX")]
+  (spelling, bound) = (each("PHX", "PHO"), each("PHX", "PHO"))
+  expect verdict_with(lists, spelling, each(:at_most, :at_least), bound) == :wanted
+  expect verdict_with(lists, spelling, each(:less, :greater), bound) == :ruled_out
+}
+
+test "a range is settled if all the codes agree" {
+  lists = ["3,5", "10,20"]
+  (low, high) = (each("1", "3", "5"), each("7", "10", "20"))
+  expect verdict_with(lists, low, each(:less, :at_most), high) == :wanted
+  expect verdict_with(lists, low, each(:greater, :at_least), high) == :ruled_out
+  expect verdict_with(lists, high, each(:less, :at_most), low) == :ruled_out
+}
+
+test "a range is unsure if the codes of the value or of the bound disagree" {
+  (lists, a, b) = each(
+    ("PHX,PHO", "PHX", "PHP"),
+    ("PHX,PHO", "PHO", "PHP"),
+    ("1,3 2,4", "1", "4"),
+    ("7,final", "7", "1"),
+    ("2023-24,2024", "2024", "2019"),
+  )
+  (spelling, bound) = each((a, b), (b, a))
+  expect verdict_with(lists.words().list(), spelling, each(Comparison.all), bound) == :unsure
+}
