@@ -2,6 +2,7 @@
 import system
 import unicode
 import ./places { Binding, Place }
+import ./synonyms { Synonyms }
 import ./values { Value }
 
 pub type ByteCount = Int where it >= 0
@@ -47,7 +48,23 @@ pub fn total_size(files: [File]) -> Int { files.sum(file => file.size) }
 pub fn Folder.keys(self) -> List<Text> { @levels.map(level => level.key) }
 
 // Reads keys and values, wherever they're written, so that filters and folders agree.
-pub data Reader { exact_keys: List<Text> = [] }
+pub data Reader { exact_keys: List<Text> = [], synonyms: Map<Text, Frozen<Synonyms>> = Map() }
+
+// Values of one key that the user has called the same.
+pub data SameValues { key: Text, values: List<Value> }
+
+pub fn Reader.joining(self, lists: [SameValues]) -> Reader {
+  var joined = Map<Text, Frozen<Synonyms>>()
+  for key, group in lists.group_by(list => list.key) {
+    joined[key] = Frozen.of(synonyms.of(group.map(list => list.values)))
+  }
+
+  Reader { exact_keys: @exact_keys, synonyms: joined }
+}
+
+pub fn Reader.synonyms_of(self, key: Str) -> Frozen<Synonyms> {
+  @synonyms.get(key) else Frozen.of(synonyms.of([]))
+}
 
 // Undoes %XX escapes. A name that wasn't escaped, such as 50%, stays as it is.
 pub fn unescape(spelling: Str) -> Text {
@@ -64,6 +81,12 @@ pub fn spell_key(key: Str) -> Text {
 
 // Returns none if the spelling stands for a missing value.
 pub fn Reader.value(self, key: Str, spelling: Str) -> Value? {
+  value = try @value_as_written(key, spelling)
+  if @synonyms.get(key) is some(same) { same.leader(value) } else { value }
+}
+
+// Like `value`, but keeps synonyms apart.
+pub fn Reader.value_as_written(self, key: Str, spelling: Str) -> Value? {
   text = unescape(spelling)
   if @exact_keys.has(key) { values.read_exact(text) } else { values.read(text) }
 }

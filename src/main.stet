@@ -4,7 +4,7 @@ import io
 import json
 import settings
 import system
-import ./dataset { ByteCount, Reader }
+import ./dataset { ByteCount, Reader, SameValues }
 import ./layouts
 import ./listing { Listing }
 import ./packing { Sizes }
@@ -26,6 +26,7 @@ data Options {
   questions: cli.FileOrDash?,  // a file with a question on each line
   layout: Text?,  // the keys that it should be split by, as in season,team (default: the commonest)
   exact: List<Text>,  // a key whose values are equal only if they're spelled the same
+  same: List<cli.AnyText>,  // values of a key that are equal, as in team=PHX,PHO
   keep: Text?,  // plan merges for a layout with these keys (default: the cheapest)
   target: Text = "128MiB",  // the largest size of a merged file
   small: Text?,  // merge only files below this size (default: a quarter of the target)
@@ -41,6 +42,7 @@ Options is cli.Cli {
   questions as "-q --questions FILE",
   layout as "--layout KEYS",
   exact as "--exact KEY",
+  same as "--same KEY=VALUE,VALUE",
   keep as "--keep KEYS",
   target as "--target SIZE",
   small as "--small SIZE",
@@ -63,6 +65,30 @@ fn read_keys(option: Str, given: Text?) -> List<Text>? {
   }
 
   keys
+}
+
+// Reads a list such as "team=PHX,PHO".
+fn read_same(text: Str, reader: Reader) -> SameValues {
+  (key_spelling, after_key) = text.cut('=')
+  key = dataset.read_key(key_spelling)
+  spellings = (after_key else "").split(',').list()
+  if key.is_empty() or spellings.size < 2 {
+    fail Mistake {
+      message: "--same \"{text}\" needs a key and two or more values, as in team=PHX,PHO",
+    }
+  }
+
+  values = spellings.map(spelling => {
+    reader.value_as_written(key, spelling)
+      else fail Mistake { message: "--same \"{text}\" has a value that's empty or null" }
+  })
+
+  SameValues { key, values }
+}
+
+fn reader_for(options: Options) -> Reader {
+  plain = Reader { exact_keys: options.exact.map(key => dataset.read_key(key)) }
+  plain.joining(options.same.map(list => read_same(list.text(), plain)))
 }
 
 fn read_size(option: Str, text: Str) -> ByteCount {
@@ -117,6 +143,11 @@ fn not_found(message: Str, found: Listing) -> Mistake {
   Mistake { message: "{message}, but {gaps}" }
 }
 
+fn check_keys(option: Str, keys: [Text], found: Listing) {
+  missing = keys.first_where(key => not dataset.has_key(found.files, key)) else return
+  fail not_found("{option}: no folder has the key {missing}", found)
+}
+
 fn describe_obstacle(obstacle: Obstacle) -> Text {
   match obstacle {
     :file_in_the_way(path, source) => "the stray {path} is where {source} needs a folder"
@@ -163,7 +194,7 @@ fn run(options: Options) -> u8 {
     any listing.list returned found { (result == 3) == not found.gaps.is_empty() }
   }
 
-  reader = Reader { exact_keys: options.exact.map(key => dataset.read_key(key)) }
+  reader = reader_for(options)
   given_layout = read_keys("--layout", options.layout)
   kept = read_keys("--keep", options.keep)
   tuning = read_tuning(options)
@@ -174,11 +205,8 @@ fn run(options: Options) -> u8 {
     return io.report(3, "tinytables: no steps are listed, since {system.unquoted_line(gaps)}")
   }
 
-  for key in reader.exact_keys {
-    if not dataset.has_key(found.files, key) {
-      fail not_found("--exact: no folder has the key {key}", found)
-    }
-  }
+  check_keys("--exact", reader.exact_keys, found)
+  check_keys("--same", reader.synonyms.keys().sorted(), found)
 
   layout = given_layout else layouts.infer(found.files)
   if kept is some(keys) and keys.first_where(key => not layout.has(key)) is some(key) {

@@ -476,12 +476,13 @@ test "an incomplete survey says so, and exits with 3" with scenarios {
 test "a key that's refused as missing may be in a folder that couldn't be read" with scenarios {
   with_dataset([("season=2024/jersey=00/x", 1)], () => {
     scenarios.main_host().edit_disk(disk => disk.denied = ["d/season=2024"])
-    (option, message) = each(
-      ("--exact", "no folder has the key jersey"),
-      ("--keep", "the layout doesn't have the key jersey"),
+    (option, argument, message) = each(
+      ("--exact", "jersey", "no folder has the key jersey"),
+      ("--same", "jersey=0,1", "no folder has the key jersey"),
+      ("--keep", "jersey", "the layout doesn't have the key jersey"),
     )
     gap = "1 path couldn't be surveyed, starting with season=2024: access is denied"
-    expect run_command("d {option} jersey") == refusal("{option}: {message}, but {gap}")
+    expect run_command("d {option} {argument}") == refusal("{option}: {message}, but {gap}")
   })
 }
 
@@ -742,8 +743,263 @@ test "an incomplete survey has no steps and exits with 3, whatever else is wrong
   with_dataset(large_files(["a=1/b=1/x", "a=2/b=1/x", "b=1"]), () => {
     scenarios.main_host().edit_disk(disk => disk.denied = ["d/a=2"])
     gap = "1 path couldn't be surveyed, starting with a=2: access is denied"
-    expect run_command("d --steps {each("", "--json", "--keep b", "--keep c", "--exact c")}")
+    options = each("", "--json", "--keep b", "--keep c", "--exact c", "--same c=1,2")
+    expect run_command("d --steps {options}")
       == CommandResult { exit_code: 3, stderr: "tinytables: no steps are listed, since {gap}\n" }
+  })
+}
+
+test "values that are called the same share a partition, and either finds both" with scenarios {
+  files: List<(Text, Size)> = [
+    ("season=2023/team=BOS/a.csv", 20),
+    ("season=2023/team=PHO/a.csv", 15),
+    ("season=2024/team=BOS/a.csv", 21),
+    ("season=2024/team=PHO/a.csv", 2),
+    ("season=2024/team=PHX/a.csv", 3),
+    ("season=2024/team=PHX/b.csv", 4),
+    ("season=2024/team=PHX/c.csv", 12),
+  ]
+  with_dataset(files, () => {
+    command = "d --same team=PHX,PHO -w team=PHX -w 'season=2024 and team=PHO'"
+    result = run_command("{command} {tiny_sizes}")
+    expect result.exit_code == 1
+    expect result.stdout == """
+      Layout: season/team
+        7 data files, 77 B, 4 partitions, 0 strays
+
+      Partitions, by most files (4)
+        season=2024/team=PHX  4 files  21 B
+        season=2023/team=BOS   1 file  20 B
+        season=2023/team=PHX   1 file  15 B
+        season=2024/team=BOS   1 file  21 B
+
+      Values spelled in several ways (1)
+        team  "PHX" in 3 files, "PHO" in 2 files
+
+      Questions
+            question                  files  bytes  unsure
+        Q1  team=PHX                      5   36 B       0
+        Q2  season=2024 and team=PHO      4   21 B       0
+
+      Layouts, with small files merged
+        layout           partitions  files  files/question  bytes/question    work
+        today, unmerged           4      7             4.5            28 B  100.0%
+        season/team               4      5             2.5            28 B   72.8%  proposed
+        season                    2      5             4.0            59 B  135.4%
+        team                      2      5             3.0            36 B   89.8%
+        (flat)                    1      5             5.0            77 B  172.8%
+
+      Proposed layout: season/team
+        7 files would become 5.
+        Q1  5 files, 36 B  ->  3 files, 36 B
+        Q2  4 files, 21 B  ->  2 files, 21 B
+
+      Merge groups, by most files (1)
+        season=2024/team=PHX: 3 files, 9 B
+        To see each group's files, add --all.
+
+      """
+  })
+}
+
+test "the steps give values that are called the same their commonest spelling" with scenarios {
+  files: List<(Text, Size)> = [
+    ("team=BKN/game=1/a.csv", 20),
+    ("team=BRK/game=2/a.csv", 21),
+    ("team=BRK/game=3/b.csv", 22),
+    ("team=PHO/game=1/a.csv", 2),
+    ("team=PHX/game=2/a.csv", 3),
+    ("team=PHX/game=3/a.csv", 4),
+  ]
+  with_dataset(files, () => {
+    command = "d --same team=PHO,PHX --same team=BKN,BRK -w team=PHX --keep team --steps"
+    expect run_command("{command} {tiny_sizes}") == printed("""
+      12 steps to team
+        merge into team=PHX/merged-1.csv
+          team=PHO/game=1/a.csv, adding game=1
+          team=PHX/game=2/a.csv, adding game=2
+          team=PHX/game=3/a.csv, adding game=3
+        move to team=BRK/a.csv
+          team=BKN/game=1/a.csv, adding game=1
+        move to team=BRK/a-2.csv
+          team=BRK/game=2/a.csv, adding game=2
+        move to team=BRK/b.csv
+          team=BRK/game=3/b.csv, adding game=3
+        remove team=PHX/game=3
+        remove team=PHX/game=2
+        remove team=PHO/game=1
+        remove team=PHO
+        remove team=BRK/game=3
+        remove team=BRK/game=2
+        remove team=BKN/game=1
+        remove team=BKN
+      """)
+  })
+}
+
+test "lists that share a value join up, and columns get the commonest spelling" with scenarios {
+  files: List<(Text, Size)> = [
+    ("season=2024/team=BOS/a.csv", 1),
+    ("season=2024/team=PHX/a.csv", 2),
+    ("season=2024/team=PHX/b.csv", 3),
+    ("season=2024/team=SUN/a.csv", 4),
+    ("season=2024/team=pho/a.csv", 5),
+  ]
+  with_dataset(files, () => {
+    command =
+      "d --same Team=SUN,PHO --same team=phx,pho -w season=2024 --keep season --steps --json"
+    expected = [
+      `{"layout":["season"],"steps":[`,
+      `{"action":"merge","path":"season=2024/merged-1.csv","sources":[`,
+      `{"path":"season=2024/team=BOS/a.csv","columns":{"team":"BOS"}},`,
+      `{"path":"season=2024/team=PHX/a.csv","columns":{"team":"PHX"}},`,
+      `{"path":"season=2024/team=PHX/b.csv","columns":{"team":"PHX"}},`,
+      `{"path":"season=2024/team=SUN/a.csv","columns":{"team":"PHX"}},`,
+      `{"path":"season=2024/team=pho/a.csv","columns":{"team":"PHX"}}]},`,
+      `{"action":"remove","path":"season=2024/team=pho","sources":[]},`,
+      `{"action":"remove","path":"season=2024/team=SUN","sources":[]},`,
+      `{"action":"remove","path":"season=2024/team=PHX","sources":[]},`,
+      `{"action":"remove","path":"season=2024/team=BOS","sources":[]}]}`,
+    ]
+    expect run_command("{command} {tiny_sizes}") == printed(expected.join(""))
+  })
+}
+
+test "--same applies to its own key alone" with scenarios {
+  files: List<(Text, Size)> = [
+    ("team=BOS/rival=PHO/a.csv", 1),
+    ("team=BOS/rival=PHX/a.csv", 2),
+    ("team=PHO/rival=BOS/a.csv", 3),
+    ("team=PHX/rival=BOS/a.csv", 4),
+    ("team=PHX/rival=LAL/a.csv", 5),
+  ]
+  with_dataset(files, () => {
+    command = "d --same team=PHX,PHO -w team=PHX --keep team,rival --steps"
+    expect run_command("{command} {tiny_sizes}") == printed("""
+      3 steps to team/rival
+        merge into team=PHX/rival=BOS/merged-1.csv
+          team=PHO/rival=BOS/a.csv
+          team=PHX/rival=BOS/a.csv
+        remove team=PHO/rival=BOS
+        remove team=PHO
+      """)
+  })
+}
+
+test "a value that no folder has can be called the same, and asked for" with scenarios {
+  files: List<(Text, Size)> = [
+    ("team=BOS/a.csv", 20),
+    ("team=PHX/a.csv", 15),
+    ("team=PHX/b.csv", 16),
+  ]
+  with_dataset(files, () => {
+    command =
+      "d --same 'team=PHX,PHO,Phoenix%2C AZ' -w \"team='phoenix, az'\" -w 'team not in (PHO)'"
+    expect run_command("{command} {tiny_sizes}") == printed("""
+      Layout: team
+        3 data files, 51 B, 2 partitions, 0 strays
+        No inconsistencies found.
+
+      Partitions, by most files (2)
+        team=PHX  2 files  31 B
+        team=BOS   1 file  20 B
+
+      Questions
+            question            files  bytes  unsure
+        Q1  team='phoenix, az'      2   31 B       0
+        Q2  team not in (PHO)       1   20 B       0
+
+      Layouts, with small files merged
+        layout           partitions  files  files/question  bytes/question    work
+        today, unmerged           2      3             1.5            25 B  100.0%
+        team                      2      3             1.5            25 B  100.0%  proposed
+        (flat)                    1      3             3.0            51 B  200.0%
+
+      Proposed layout: team
+        3 files would become 3.
+        Q1  2 files, 31 B  ->  2 files, 31 B
+        Q2  1 file, 20 B   ->  1 file, 20 B
+      """)
+  })
+}
+
+test "--same covers only the very spellings of an exact key" with scenarios {
+  files: List<(Text, Size)> = [
+    ("team=PHO/a.csv", 1),
+    ("team=PHX/a.csv", 2),
+    ("team=PHX/b.csv", 3),
+    ("team=pho/a.csv", 4),
+  ]
+  with_dataset(files, () => {
+    command = "d --same team=PHX,PHO --exact team -w team=PHX --keep team --steps"
+    expect run_command("{command} {tiny_sizes}") == printed("""
+      2 steps to team
+        merge into team=PHX/merged-1.csv
+          team=PHO/a.csv
+          team=PHX/a.csv
+          team=PHX/b.csv
+        remove team=PHO
+      """)
+  })
+}
+
+test "--same needs a key and two values, none of them unknown" with scenarios {
+  with_dataset([("team=PHO/a.csv", 2), ("team=PHX/a.csv", 3)], () => {
+    for list in [
+      "", "team", "PHX,PHO", "=PHX,PHO", "%20=PHX,PHO", "team=", "team=PHX", "team=a%2Cb",
+    ] {
+      expect run_command("d --same '{list}'")
+        == refusal("--same \"{list}\" needs a key and two or more values, as in team=PHX,PHO")
+    }
+
+    exact = each("", "--exact team")
+    for list in [
+      "PHX,NULL", "PHX,", ",PHX,PHO", "PHX, ", "%4Eull,PHX", "PHX,__HIVE_DEFAULT_PARTITION__",
+    ] {
+      expect run_command("d --same 'team={list}' -w team=PHX {exact}")
+        == refusal("--same \"team={list}\" has a value that's empty or null")
+    }
+
+    expect run_command("d --same team=PHX,{each("PHX", "phx")}") == run_command("d")
+  })
+}
+
+test "--same needs a key that some folder has" with scenarios {
+  with_dataset([("team=PHO/a.csv", 2), ("team=PHX/a.csv", 3)], () => {
+    lists = each(
+      "--same club=PHX,PHO",
+      "--same club=a,A",
+      "--same Club=a,b --same side=a,b",
+      "--same side=a,b --same Club=a,b",
+    )
+    expect run_command("d {lists} -w team=PHX") == refusal("--same: no folder has the key club")
+  })
+}
+
+test "--same reads its key and values as a folder's are read" with scenarios {
+  (list, first, second) = each(
+    ("game=07,final", "game=7.0", "Game=FINAL"),
+    ("-diff=1,-1", "-diff=1", "-diff=-1"),
+    ("a%3Db=c=d, e", "a%3db=c%3Dd", "a%3db=e"),
+    ("FG%=50%,one%20half", "FG%=50%25", "FG%=one_half"),
+  )
+  with_dataset([("{first}/x", 1), ("{second}/x", 2)], () => {
+    expect report_of("d").partitions.size == 2
+    expect report_of("d --same '{list}'").partitions.size == 1
+  })
+}
+
+test "a range opens a file if any of its codes is in it" with scenarios {
+  with_dataset([("team=BOS/x", 1), ("team=PHO/x", 2), ("team=SUN/x", 4), ("team=UTA/x", 8)], () => {
+    (question, files, bytes, unsure_files) = each(
+      ("team > R", 3, 14, 2),
+      ("team < R", 3, 7, 2),
+      ("team > T", 1, 8, 0),
+      ("team <= PHO", 3, 7, 0),
+      ("team < SUN", 1, 1, 0),
+    )
+    result = report_of("d --same team={each("PHO,SUN", "SUN,PHO")} -w '{question}'")
+    expect result.questions[0].cost == questions.Cost { files, bytes, unsure_files }
   })
 }
 
@@ -928,6 +1184,8 @@ test "the text has the same strays, costs, clashes and merge groups as the JSON"
 table Option  | text: Str {
   exact_team  | "--exact team"
   exact_game  | "--exact game"
+  same_team   | "--same team=BOS,PHX"
+  same_game   | "--same game=9,10"
   keep_season | "--keep season"
   keep_game   | "--keep game"
   give_layout | "--layout season,game"

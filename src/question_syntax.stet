@@ -13,7 +13,10 @@ pub fn parse(typed: Str, reader: Reader) -> Question {
   var input = scan.new(text), filters = List<Filter>()
   loop {
     key = dataset.read_key(parse_word(edit input, "a key"))
-    for test in parse_tests(edit input, key, reader) { filters.push(Filter { key, test }) }
+    for test in parse_tests(edit input, key, reader) {
+      filters.push(Filter { key, test, synonyms: reader.synonyms_of(key) })
+    }
+
     if input.skip_to_token() is none { return Question { text: text.trim(), filters } }
     expect_keyword(edit input, "and")
   }
