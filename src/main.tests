@@ -1,5 +1,6 @@
 // These tests run the real main on a simulated machine.
 import printf
+import random
 import shlex
 import server/scenarios { CommandResult, run_command, write_file }
 import ./clashes { Clash }
@@ -1007,6 +1008,8 @@ fn where_options(all_asked: [model.Asked]) -> Text {
   all_asked.map(asked => " -w '{asked.map(filter => filter.text).join(" and ")}'").join("")
 }
 
+fn same_option(list: model.Same) -> Text { " --same {list.key}={list.spellings}" }
+
 // Returns the command that surveys a generated dataset.
 fn command_for(files: [model.Known], setup: model.Setup, all_asked: [model.Asked]) -> Text {
   var command = "d --small {model.small} --target {model.target} --open-cost {model.open_cost}"
@@ -1014,6 +1017,10 @@ fn command_for(files: [model.Known], setup: model.Setup, all_asked: [model.Asked
   if setup.is_layout_given { command.add(" --layout {setup.layout().join(",")}") }
   if setup.is_team_exact and files.any(file => file.keys().has("team")) {
     command.add(" --exact team")
+  }
+
+  for list in setup.same {
+    if files.any(file => file.keys().has(list.key)) { command.add(same_option(list)) }
   }
 
   command
@@ -1045,8 +1052,8 @@ test "the report agrees with a model of the spec" (
 
     model.check_partitions(result, files)
     model.check_findings(result, output.exit_code, files)
-    model.check_costs_today(result, files, all_asked)
-    model.check_merges(result, files, all_asked)
+    model.check_costs_today(result, files, setup, all_asked)
+    model.check_merges(result, files, setup, all_asked)
     model.check_clashes(result, files)
     model.check_choice(result)
 
@@ -1054,7 +1061,7 @@ test "the report agrees with a model of the spec" (
     for other in result.layouts {
       kept = json.decode<Report>(run_command("{command} --keep '{other.layout.join(",")}'").stdout)
       expect kept.proposed == other
-      model.check_merges(kept, files, all_asked)
+      model.check_merges(kept, files, setup, all_asked)
       model.check_clashes(kept, files)
     }
   })
@@ -1072,8 +1079,12 @@ fn costs_after(
   }
 
   var command = "after{where_options(all_asked)}"
-  has_teams = rows.any((path, _) => dataset.folder_and_name(path).0.contains("team="))
-  if setup.is_team_exact and has_teams { command.add(" --exact team") }
+  folders = rows.map((path, _) => copy dataset.folder_and_name(path).0).join("/")
+  if setup.is_team_exact and folders.contains("team=") { command.add(" --exact team") }
+  for list in setup.same {
+    if folders.contains("{list.key}=") { command.add(same_option(list)) }
+  }
+
   report_of(command).questions.map(answer => answer.cost)
 }
 
@@ -1123,6 +1134,32 @@ test "the steps agree with a model, can be carried out, and leave what the repor
     expect rows.size == promised.proposed.files
     expect promised.strays.all(stray => rows[stray.path].map(file => file.path) == [stray.path])
     expect costs_after(rows, setup, all_asked) == promised.proposed.costs
+  })
+}
+
+test "the order of the --same lists, and of their values, changes no answer" (
+  samples: List<model.Sample>,
+  setup: model.Setup,
+  all_asked: List<model.Asked>,
+  lists: List<model.Same>,
+  seed: u64,
+) with scenarios {
+  set_time_limit(120s)
+  var rng = random.new(seed), shuffled = List<Text>()
+  for list in lists {
+    var spellings = list.spellings.split(',').list()
+    rng.shuffle(edit spellings)
+    shuffled.push(" --same {list.key}={spellings.join(",")}")
+  }
+
+  rng.shuffle(edit shuffled)
+  files = model.place(samples, setup)
+  command = command_for(files, model.Setup { ..setup, same: [] }, all_asked.first_items(3))
+  with_generated(files, () => {
+    for output in ["--json", "--steps"] {
+      expect run_command("{command} {output}{shuffled.join("")}")
+        == run_command("{command} {output}{lists.map(list => same_option(list)).join("")}")
+    }
   })
 }
 

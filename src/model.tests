@@ -54,13 +54,40 @@ pub data Sample {
   copies: Copies,
 }
 
-pub data Setup { has_games: Bool, is_layout_given: Bool, is_team_exact: Bool }
+// Lists for --same. No folder has PHX, which is team 5, or the season 2025, or games 0 and 11.
+pub table Same   | key: Str | spellings: Str | values: List<Int>    | exact_values: List<Int>? {
+  two_teams      | "team"   | "BOS,L%20A"    | [1, 2]               | [1, 2]
+  boston_moved   | "team"   | "bos,PHX"      | [1, 5]               | [3, 5]
+  lakers_moved   | "team"   | "PHX,l_a"      | [5, 2]               | [5, 4]
+  early_and_next | "season" | "2023,2025"    | [2023, 2025]         | none
+  late_and_split | "season" | "2024,2023-24" | [2024, split_season] | none
+  late_and_next  | "season" | "2025,2024.0"  | [2025, 2024]         | none
+  around_tenth   | "game"   | "9,11"         | [9, 11]              | none
+  around_ninth   | "game"   | "0,010,11"     | [0, 10, 11]          | none
+}
+
+type AllSame = List<Same> where it.size <= 3
+
+pub data Setup { has_games: Bool, is_layout_given: Bool, is_team_exact: Bool, same: AllSame }
+
+// All the values that a chain of lists links to this one, from the lowest.
+fn Setup.codes(self, key: Str, value: Int) -> List<Int> {
+  var linked = Set.of([value])
+  for _ in @same {
+    for list in @same.filter(each => each.key == key) {
+      listed = if @is_team_exact { list.exact_values else list.values } else { list.values }
+      if listed.any(each => linked.has(each)) { linked.extend(listed) }
+    }
+  }
+
+  linked.keys().sorted()
+}
 
 pub fn Setup.layout(self) -> List<Text> {
   if @has_games { ["season", "team", "game"] } else { ["season", "team"] }
 }
 
-// `value` is none for a null, and is the same for spellings that are equal.
+// `value` is none for a null, and is the same for spellings that are equal or are called the same.
 pub data Level { key: Text, spelling: Text, value: Int? }
 
 pub data Known {
@@ -76,7 +103,10 @@ pub data Known {
 pub fn place(samples: [Sample], setup: Setup) -> List<Known> {
   var files = List<Known>()
   for sample in samples {
-    levels = levels_of(sample, setup)
+    levels = levels_of(sample, setup).map(level => {
+      Level { ..level, value: level.value.map(value => setup.codes(level.key, value)[0]) }
+    })
+
     var names = levels.map(level => "{level.key}={level.spelling}")
     has_plain_name = sample.flaw == :in_plain_folder
     if has_plain_name { names.insert(1, "old") }
@@ -155,25 +185,37 @@ pub table Filter | text: Str              | key: Str {
 pub type Asked = List<Filter> where 1 <= it.size <= 3
 pub type AllAsked = List<Asked> where 1 <= it.size <= 3
 
+// Returns -1, 0 or 1 for below, equal or above, or none if that depends on how they're written.
+fn side_of(codes: [Int], bounds: [Int]) -> Int? {
+  if codes == bounds { return 0 }
+  if codes.has(split_season) or bounds.has(split_season) { return none }
+  if codes.all(code => bounds.all(bound => code < bound)) { return -1 }
+  if codes.all(code => bounds.all(bound => code > bound)) { 1 } else { none }
+}
+
 // Returns none if the path doesn't settle it.
-fn passes(filter: Filter, file: Known) -> Bool? {
-  value = try file.value_of(filter.key)
+fn passes(filter: Filter, file: Known, setup: Setup) -> Bool? {
+  codes = setup.codes(filter.key, try file.value_of(filter.key))
   match filter {
-    :boston => value == 1
-    :not_boston => value != 1
-    :early => value == 2023
-    :late => if value == split_season { none } else { value > 2023 }
-    :since_split => if value == split_season { true } else { none }
-    :first_games => value <= 9
+    :boston => codes.has(1)
+    :not_boston => not codes.has(1)
+    :early => codes.has(2023)
+    :late => (try side_of(codes, setup.codes("season", 2023))) > 0
+    :since_split => (try side_of(codes, setup.codes("season", split_season))) >= 0
+    :first_games => {
+      (low, high) = (side_of(codes, [1]), side_of(codes, setup.codes("game", 9)))
+      if low == -1 or high == 1 { return false }
+      if low is none or high is none { none } else { true }
+    }
   }
 }
 
-fn cost_of(asked: [Filter], files: [Known]) -> Cost {
-  opened = files.filter(file => asked.all(filter => passes(filter, file) != false))
+fn cost_of(asked: [Filter], files: [Known], setup: Setup) -> Cost {
+  opened = files.filter(file => asked.all(filter => passes(filter, file, setup) != false))
   Cost {
     files: opened.size,
     bytes: opened.sum(file => file.size),
-    unsure_files: opened.count(file => asked.any(filter => passes(filter, file) is none)),
+    unsure_files: opened.count(file => asked.any(filter => passes(filter, file, setup) is none)),
   }
 }
 
@@ -255,13 +297,13 @@ pub fn check_findings(result: Report, exit_code: Int, files: [Known]) {
   expect exit_code == if is_tidy { 0 } else { 1 }
 }
 
-pub fn check_costs_today(result: Report, files: [Known], all_asked: [Asked]) {
+pub fn check_costs_today(result: Report, files: [Known], setup: Setup, all_asked: [Asked]) {
   expect result.questions.map(answer => answer.cost)
-    == all_asked.map(asked => cost_of(asked, files))
+    == all_asked.map(asked => cost_of(asked, files, setup))
 }
 
 // Carries out the merge groups, and compares what's left with what the report promised.
-pub fn check_merges(result: Report, files: [Known], all_asked: [Asked]) {
+pub fn check_merges(result: Report, files: [Known], setup: Setup, all_asked: [Asked]) {
   layout = result.proposed.layout
   merged = result.merge_groups.flat_map(group => group.files)
   expect Set.of(merged).size == merged.size
@@ -284,7 +326,7 @@ pub fn check_merges(result: Report, files: [Known], all_asked: [Asked]) {
   members = files.filter(file => file.fits(result.layout))
   expect result.proposed.partitions == members.group_by(file => file.partition(layout)).size
   expect result.proposed.files == after.size
-  expect result.proposed.costs == all_asked.map(asked => cost_of(asked, after))
+  expect result.proposed.costs == all_asked.map(asked => cost_of(asked, after, setup))
 
   // Any two small files fit in the target, so a partition has at most one of a format left over.
   left_over = members.filter(file => file.size < small and not merged.has(file.path))
