@@ -5,9 +5,11 @@ import os
 import subprocess
 
 
-def survey(*arguments):
+def survey(*arguments, exit_code=0):
     command = [os.environ["PROGRAM"], "--json", *arguments]
-    return json.loads(subprocess.run(command, check=True, stdout=subprocess.PIPE).stdout)
+    result = subprocess.run(command, stdout=subprocess.PIPE)
+    assert result.returncode == exit_code
+    return json.loads(result.stdout)
 
 
 def make_file(path, size, folder=None):
@@ -40,6 +42,13 @@ assert report["name_clashes"] == []
 clashes = survey("wide", "--small", "0", "--keep", "season,team")["name_clashes"]
 assert len(clashes) == 2500 and all(len(clash["files"]) == 40 for clash in clashes)
 assert sorted(path for clash in clashes for path in clash["files"]) == sorted(paths)
+
+# A chain of 20,000 lists joins T1 and up, whichever end it's given from, and leaves T0 alone.
+chain = [f"--same=team=T{team},T{team + 1}" for team in range(1, 20_001)]
+report = survey("wide", "--where", "team = T20001", *chain, exit_code=1)
+assert len(report["partitions"]) == 800
+assert report["questions"][0]["cost"]["files"] == 96_000
+assert report == survey("wide", "--where", "team = T20001", *reversed(chain), exit_code=1)
 
 # By default, files below 32 MiB are merged into up to 128 MiB, and opening one costs 4 MiB.
 MIB = 1 << 20
