@@ -53,10 +53,28 @@ pub data Reader { exact_keys: List<Text> = [], synonyms: Map<Text, Frozen<Synony
 // Values of one key that the user has called the same.
 pub data SameValues { key: Text, values: List<Value> }
 
+fn synonyms_for(key: Str, lists: [SameValues]) -> Synonyms {
+  claim every list in lists { list.key != key or result.joins(list.values) }
+
+  synonyms.of(lists.filter(list => list.key == key).map(list => list.values))
+}
+
 pub fn Reader.joining(self, lists: [SameValues]) -> Reader {
+  claim result.exact_keys == @exact_keys
+  claim every key: Text {
+    result.synonyms.has(key) == lists.any(list => list.key == key)
+  }
+
+  claim every list in lists { result.synonyms[list.key].joins(list.values) }
+
   var joined = Map<Text, Frozen<Synonyms>>()
-  for key, group in lists.group_by(list => list.key) {
-    joined[key] = Frozen.of(synonyms.of(group.map(list => list.values)))
+  for at, list in lists {
+    invariant every key: Text { joined.has(key) == lists[..at].any(each => each.key == key) }
+    invariant every each in lists {
+      if joined.get(each.key) is some(same) { same.joins(each.values) }
+    }
+
+    if not joined.has(list.key) { joined[list.key] = Frozen.of(synonyms_for(list.key, lists)) }
   }
 
   Reader { exact_keys: @exact_keys, synonyms: joined }
@@ -81,6 +99,11 @@ pub fn spell_key(key: Str) -> Text {
 
 // Returns none if the spelling stands for a missing value.
 pub fn Reader.value(self, key: Str, spelling: Str) -> Value? {
+  claim (result is none) == (@value_as_written(key, spelling) is none)
+  claim if @value_as_written(key, spelling) is some(written) {
+    result == @synonyms_of(key).leader(written)
+  }
+
   value = try @value_as_written(key, spelling)
   if @synonyms.get(key) is some(same) { same.leader(value) } else { value }
 }

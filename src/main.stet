@@ -114,6 +114,7 @@ fn read_question(source: Str, text: Str, reader: Reader) -> Question {
 fn read_questions(options: Options, reader: Reader) -> List<Question> {
   claim never uses files except [io.reader_or_stdin, io.Reader.read_all]
   claim before io.reader_or_stdin(path) { options.questions is some(file) and path == file.path() }
+  claim every question_syntax.parse(_, used) returned _ { identical(used, reader) }
 
   var asked =
     options.filters.map(each => read_question("--where \"{each.text()}\"", each.text(), reader))
@@ -159,7 +160,9 @@ fn describe_obstacle(obstacle: Obstacle) -> Text {
 fn run(options: Options) -> u8 {
   // Questions and folders are read in the same way, or a filter could miss its own folder.
   claim every listing.list(_, for_folders) returned _ {
-    every question_syntax.parse(_, for_questions) returned _ { for_questions == for_folders }
+    every question_syntax.parse(_, for_questions) returned _ {
+      identical(for_questions, for_folders)
+    }
   }
 
   // The report is of all that was listed and asked, and it's the one that gets printed. So are the

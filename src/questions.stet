@@ -38,7 +38,7 @@ fn verdict_of(passes: Bool) -> Verdict {
 pub spec fn settles(filter: Filter, value: Value) -> Bool {
   :compare(_, bound) = filter.test else return true
   same = filter.synonyms
-  same.are_same(value, bound) or same.is_before(value, bound) or same.is_before(bound, value)
+  same.are_same(value, bound) or same.is_before(value, bound) or same.is_after(value, bound)
 }
 
 // Whether a row with this value may be wanted. It mustn't call the code that it checks.
@@ -49,8 +49,8 @@ pub spec fn may_pass(filter: Filter, value: Value) -> Bool {
     :none_of(excluded) => not excluded.has(value)
     :compare(:less, bound) => same.is_before(value, bound)
     :compare(:at_most, bound) => same.is_before(value, bound) or same.are_same(value, bound)
-    :compare(:at_least, bound) => same.is_before(bound, value) or same.are_same(value, bound)
-    :compare(:greater, bound) => same.is_before(bound, value)
+    :compare(:at_least, bound) => same.is_after(value, bound) or same.are_same(value, bound)
+    :compare(:greater, bound) => same.is_after(value, bound)
   }
 }
 
@@ -71,6 +71,21 @@ pub fn Filter.verdict(self, place: Place) -> Verdict {
     :compare(comparison, bound) => {
       order = @synonyms.compare(value, bound) else return :unsure
       verdict_of(allows(comparison, order))
+    }
+  }
+}
+
+// A range never skips a file that it would open if the folder and the bound were written with other
+// codes and read as they stand, unless the two are the same value.
+pub proof fn no_code_is_missed(filter: Filter, place: Place, code: Value, bound_code: Value) {
+  claim if filter.test is :compare(comparison, bound)
+      and place.value_of(filter.key) is some(value) {
+    same = filter.synonyms
+    if filter.verdict(place) == :ruled_out
+        and same.are_same(code, value)
+        and same.are_same(bound_code, bound)
+        and not same.are_same(value, bound) {
+      values.compare(code, bound_code) is some(order) and not allows(comparison, order)
     }
   }
 }
