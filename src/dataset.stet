@@ -68,8 +68,7 @@ pub fn Reader.joining(self, lists: [SameValues]) -> Reader {
   claim every list in lists { result.synonyms[list.key].joins(list.values) }
 
   var joined = Map<Text, Frozen<Synonyms>>()
-  for at, list in lists {
-    invariant every key: Text { joined.has(key) == lists[..at].any(each => each.key == key) }
+  for list in lists {
     invariant every each in lists {
       if joined.get(each.key) is some(same) { same.joins(each.values) }
     }
