@@ -43,7 +43,7 @@
 - One `;` at the end of a question, outside quotes, is dropped with any spaces around it, and the question is read and shown without it. Any other `;` outside quotes is refused at its column, before any other mistake. A line with only a `;` is an empty question, and is refused.
 - A made-up question asks for the key's value that has the median number of files. A key or value that has white space (by Unicode) or any of `= < > ! ( ) , ; ' "` goes in single quotes, with each `'` doubled, and others stay bare. A key that would be read as having escapes has each `%` written `%25`.
 - `--where` and `--same` take the next argument even if that starts with a dash, since a key can.
-- A `--same` list's key ends at its first `=`. Its values are counted as they're written, so `team=PHX,phx` is allowed and changes nothing. Each has its escapes undone by itself, and an exact key's keep their spaces.
+- A `--same` list's key ends at its first `=`. Its values are counted as they're written, so `team=PHX,phx` is allowed and changes nothing. Each has its escapes undone by itself, and an exact key's keep their spaces. A refusal quotes the first list that's at fault, as it was written.
 - The layouts tried are each run of the top levels, all keys but one, each key alone, the keys that each question uses and those that any does. A tie goes to the layout with more keys.
 - A merge group has two or more files with the same format, taken in the order of their partitions and names. Strays are never merged or moved, and a merged file's size is taken to be the sum of its sources'.
 - A file's format is its extensions from the last one that's a known way to write rows, such as `csv`, `json` or `parquet` in either case, as in `csv.gz`. If none is known, it's all of them, so `a.BOS.xyz` and `a.LAL.xyz` aren't merged. Counters and dates at either end don't count, as in `a.17.gz` and `a.csv.1`. Files with no extension count as one format.
