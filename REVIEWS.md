@@ -44,3 +44,39 @@ I saw each of these. They follow the notes or look deliberate, but could hurt a 
 - **`nan` and `None` aren't null,** so `team=BOS` skips `team=nan` and `team=None`.
 - **Quotes in `--same` are part of the values.** `--same "team='PHX','PHO'"` is accepted and joins nothing that a folder has, though a question would take those quotes off. `team=PHX` then still skips `PHO`.
 - **Slips in other options pass quietly.** Of `-q a -q b`, only `b` is read. `--layout season,taem --steps` prints `0 steps` and exits with 0.
+
+## 2027-01-08, second review, of 64fc1fd
+The code hasn't changed since the review above, so its two bugs are still open.
+
+### What I tried
+- Folders that can't be read or can't be searched, at each level of a real disk, a low limit on open files, and closed input and output. Each gave the right answer or named what it couldn't read.
+- 2,000 random datasets with range questions and sizes at the limits. The counts matched a separate model. I carried out the steps, stopping partway in about half, and then ran `--steps` again and carried those out too. No file or value was lost, and finished runs gave the promised figures.
+- 3,600 random datasets and questions with odd text: bytes that aren't UTF-8, escapes, control characters and combining marks. Nothing panicked, and made-up questions that can be typed read back.
+- Forms of the options and sizes, and questions from a link, a pipe and `/dev/stdin`.
+- 500,000 files in one folder (2 s), 400,000 under seven keys (5 s, or 20 s with 200 questions), and a million split by date.
+
+I didn't try a dataset that spans mount points.
+
+### Bugs
+I found no new wrong answer, and one case that's far too slow.
+
+**1. A file of date ranges takes minutes on a million files.** This makes ten years of daily folders, and 1,000 questions such as a query log would give:
+
+    import datetime, os
+    day = lambda i: datetime.date(2015, 1, 1) + datetime.timedelta(i)
+    for i in range(3650):
+        os.makedirs(f'd/date={day(i)}')
+        for j in range(274): open(f'd/date={day(i)}/{j}.parquet', 'w')
+    open('q', 'w').writelines(f'date between {day(i)} and {day(i + 30)}\n' for i in range(0, 3000, 3))
+
+`tinytables d -q q` took **289 s**, with no sign of progress, and the first 100 questions alone took 35 s. Seconds would do, since a question has one answer for all the files of a folder: `tinytables d` takes 3 s, and the same 1,000 questions take 2 s on the same folders with one file each. README.md gives 5 seconds for a million files, and says only that "each question adds time".
+
+### For the owner to decide
+I saw each of these, and none is in the list above. They follow the notes or look deliberate. The first four can damage data if the steps are carried out, and `--steps` exits with 0 for each.
+- **The steps merge different tables that share a folder.** `season=2024/players.csv` and `season=2024/shots.csv` become `merged-1.csv`, and no column says which rows were which. The report says "No inconsistencies found."
+- **The steps merge files that are still being written.** `d.parquet._COPYING_` and `e.parquet._COPYING_` become `merged-1.parquet._COPYING_`, and so it goes for `.parquet.tmp`.
+- **The steps erase or garble some values.** `player=Null` becomes `player=__HIVE_DEFAULT_PARTITION__`, even with `--exact player`. `stat=FG%above` gives a column with the byte 0xAB in place of `%ab`. Both old folders are then removed.
+- **Months and versions with one dot are decimals.** October's `month=2024.10` is merged with January's `month=2024.1`, and gets the column `2024.1`. The report does list the two spellings, and `--exact` keeps them apart. But even with it, `month >= 2024.9` skips `2024.10` and `2024.11`, with none unsure.
+- **After a stop partway, `--steps` can say that nothing is left to do.** With `team=A/merged-1.csv` and `team=B/merged-1.csv` done, and two files still in `team=C/game=1`, `--steps --keep team` prints `0 steps to team`. The layout is now taken to be `team`, so the rest are strays, which the steps never mention. Adding `--layout team,game` finishes the job.
+- **SQL in a value is taken as plain text.** `date >= current_date-7`, `team = ?`, `team = B*` and `team = ‘BOS’` (curly quotes) are accepted and count 0 files, none unsure. An unknown key gets a warning, but these get none.
+- **Two limits in README.md give "No inconsistencies found" and too low a count.** `season=BOS/team=2024` among proper folders isn't reported, though SPEC.md asks for swapped levels, and `--keep season` moves its file to `season=BOS`. And `date=2024-01-05` skips `date=20240105`.
