@@ -750,6 +750,47 @@ test "an incomplete survey has no steps and exits with 3, whatever else is wrong
   })
 }
 
+fn refusal_for_log(path: Str) -> CommandResult {
+  refusal("no steps are listed, since {path} is a table's own log, which lists its files by name")
+}
+
+const logged_table: List<(Text, Size)> = [
+  ("_delta_log/00000000000000000000.json", 2),
+  ("team=BOS/a.parquet", 2),
+  ("team=BOS/b.parquet", 3),
+]
+
+test "there are no steps for a table that has its own log" with scenarios {
+  with_dataset(logged_table, () => {
+    options = each("", "--json", "--keep c", "--exact c", "--same c=1,2")
+    expect run_command("d --steps {options} {tiny_sizes}") == refusal_for_log("_delta_log")
+  })
+}
+
+test "of several logs, the first in byte order is named" with scenarios {
+  // A dash comes before a slash, though the survey enters a=x before a=x-y.
+  (first, other) =
+    each(("team=BOS/.hoodie", "team=LAL/_spark_metadata"), ("a=x-y/_spark_metadata", "a=x/.hoodie"))
+  with_dataset(large_files(["team=BOS/a.parquet", "{first}/0", "{other}/0"]), () => {
+    expect run_command("d --steps --json") == refusal_for_log(first)
+  })
+}
+
+test "a log changes neither the report nor the exit code of an incomplete survey" with scenarios {
+  with_dataset(logged_table, () => {
+    for (path, size) in logged_table {
+      write_file("plain/{path.replace("_delta_log", "_other")}", "x".repeat(size))
+    }
+
+    options = "-w team=BOS {tiny_sizes}"
+    result = run_command("d {options}")
+    expect result.exit_code == 0 and result == run_command("plain {options}")
+
+    scenarios.main_host().edit_disk(disk => disk.denied = ["d/team=BOS"])
+    expect run_command("d --steps").exit_code == 3
+  })
+}
+
 test "values that are called the same share a partition, and either finds both" with scenarios {
   files: List<(Text, Size)> = [
     ("season=2023/team=BOS/a.csv", 20),
