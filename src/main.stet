@@ -13,11 +13,17 @@ import ./question_syntax
 import ./questions { Question }
 import ./rehearsals { Obstacle }
 import ./report { Report }
+import ./step_rules
 import ./steps { Steps }
 import ./text_report
 
 // Rows are never read: apart from listing the dataset, the program only reads its questions.
 claim never uses files except [listing.list, read_questions]
+
+// No steps are ever listed for a dataset in which the survey met a table's own log.
+claim before steps.build(listed, _, _, _, _) {
+  every path in listed.hidden { not step_rules.is_log(path) }
+}
 
 // Surveys a dataset that's split into key=value folders.
 data Options {

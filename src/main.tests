@@ -791,6 +791,49 @@ test "a log changes neither the report nor the exit code of an incomplete survey
   })
 }
 
+table Extra      | name_on_disk: Str | is_log: Bool {
+  delta          | "_delta_log"      | true
+  spark          | "_spark_metadata" | true
+  hudi           | ".hoodie"         | true
+  backup         | "_delta_log.bak"  | false
+  in_capitals    | "_DELTA_LOG"      | false
+  with_prefix    | "._delta_log"     | false
+  without_dot    | "hoodie"          | false
+  parquet_footer | "_metadata"       | false
+}
+
+table Spot   | prefix: Str     | is_surveyed: Bool {
+  top        | ""              | true
+  partition  | "a=x/"          | true
+  with_dash  | "a=x-y/"        | true
+  no_data    | "old/empty/"    | true
+  dotted     | ".old/"         | false
+  unfinished | "a=x/_pending/" | false
+}
+
+test "steps are refused just if a surveyed folder holds a log" (
+  extras: Set<(Spot, Extra)>,
+  are_folders: Bool,
+) with scenarios {
+  placed = extras.keys().first_items(4)
+  logs = placed.filter_map(((spot, extra)) => {
+    if spot.is_surveyed and extra.is_log { "{spot.prefix}{extra.name_on_disk}" } else { none }
+  })
+
+  with_dataset([("a=x/1.csv", 1), ("a=x/2.csv", 1)], () => {
+    for (spot, extra) in placed {
+      write_file("d/{spot.prefix}{extra.name_on_disk}{if are_folders { "/0" } else { "" }}", "")
+    }
+
+    result = run_command("d --steps")
+    if logs.sorted().first() is some(first) {
+      expect result == refusal_for_log(first)
+    } else {
+      expect result.exit_code == 0 and result.stdout.contains("merge into")
+    }
+  })
+}
+
 test "values that are called the same share a partition, and either finds both" with scenarios {
   files: List<(Text, Size)> = [
     ("season=2023/team=BOS/a.csv", 20),

@@ -71,3 +71,9 @@ pub spec fn leaves_none_behind(steps: [Step], files: [File], move: Move) -> Bool
     }
   }
 }
+
+// The path's last name is that of a table's own log, which any step would put out of date.
+pub spec fn is_log(path: Str) -> Bool {
+  name = dataset.folder_and_name(path).1
+  name == "_delta_log" or name == "_spark_metadata" or name == ".hoodie"
+}
