@@ -20,6 +20,7 @@
 14. No step touches a stray or a hidden name.
 15. Files whose paths differ only in values that I've called the same are never in different partitions.
 16. The order of my `--same` lists, and of their values, changes no answer.
+17. No steps are ever listed for a dataset in which the survey met `_delta_log`, `_spark_metadata` or `.hoodie`.
 
 ## Other rules
 - Every regular file is a data file, whatever its extension, unless its name or a folder's starts with `.`, or starts with `_` and has no `=`. Those are counted as hidden.
@@ -53,7 +54,7 @@
 - `--steps` lists the merges in the order of the report's `merge_groups`, then the moves in the byte order of today's paths, and then the removes in reverse byte order. A file that's already in its folder isn't moved. A folder is removed only if the steps emptied it, so one that holds a hidden name or a folder that was empty already stays.
 - A merged file is `merged-N`, with a dot and its format if it has one, and N from 1. A moved file keeps its name if nothing, not even an empty folder, is at that path when its turn comes. Otherwise `-N` goes before its first dot, or at the end, with N from 2. N is the lowest for which nothing in that folder has the name today, no unmerged file that's bound for it has the name, and no earlier step gave it.
 - A source's columns are the keys that the proposal drops, in the order of today's layout. Keys and values have their commonest spellings in the whole dataset, with `%XX` escapes undone.
-- With `--steps`, a survey that's incomplete exits with 3 and names the first path that it missed, even if a key of `--exact`, `--same` or `--keep` wasn't found. Otherwise the first step that a stray is in the way of, or that needs a new name of over 255 bytes on the disk, refuses the whole run with 2.
+- With `--steps`, a survey that's incomplete exits with 3 and names the first path that it missed, even if a key of `--exact`, `--same` or `--keep` wasn't found. Otherwise a table's log refuses the run with 2, also ahead of such a key, whether the log is a folder, a file or a link. Otherwise the first step that a stray is in the way of, or that needs a new name of over 255 bytes on the disk, refuses the whole run with 2.
 - The steps are counted as the report counts things, as in `1 step` and `1,295 steps`.
 - A partition is named by the commonest spelling of each key and value. Each spelling is counted apart, so `PHX` in 3 files beats `PHO` and `pho` in 2 each, and a tie goes to the one that the survey met first.
 - `K`, `KB` and `KiB` all mean 1,024 bytes.

@@ -32,6 +32,15 @@ fn is_hidden(name: [u8]) -> Bool {
   name.starts_with(".") or (name.starts_with("_") and not name.has('='))
 }
 
+// Delta Lake, Spark's streams and Hudi keep a table's log under these names, which are all hidden.
+const log_names: List<Text> = ["_delta_log", "_spark_metadata", ".hoodie"]
+
+// Returns the path of the log that comes first in byte order.
+pub fn Listing.first_log(self) -> Text? {
+  logs = @hidden.filter(path => log_names.has(dataset.folder_and_name(path).1))
+  copy try logs.min_by(path => system.raw_name_bytes(path))
+}
+
 pub fn list(top: Path, reader: Reader) -> Listing {
   // Rows are never read: these calls only list folders and look up metadata.
   claim never uses files except [io.Folder.open_to_read, file_trees.walk_in, file_trees.metadata_of]

@@ -57,7 +57,7 @@ Options is cli.Cli {
   as_json as "--json"
 }
 
-// A mistake in the options, in words for the user.
+// Why the options can't be followed, in words for the user.
 data Mistake { message: Text }
 
 // Reads a list such as "season,team". An empty one is the flat layout.
@@ -212,6 +212,12 @@ fn run(options: Options) -> u8 {
   found = listing.list(options.dataset.path(), reader)
   if options.lists_steps and describe_gaps(found) is some(gaps) {
     return io.report(3, "tinytables: no steps are listed, since {system.unquoted_line(gaps)}")
+  }
+
+  if options.lists_steps and found.first_log() is some(log) {
+    fail Mistake {
+      message: "no steps are listed, since {log} is a table's own log, which lists its files by name",
+    }
   }
 
   check_keys("--exact", reader.exact_keys, found)
