@@ -1253,7 +1253,7 @@ test "the steps agree with a model, can be carried out, and leave what the repor
     if steps_model.first_obstacle(expected, today) is some(stray) {
       expect promised.strays.any(each => each.path == stray)
       expect output.exit_code == 2 and output.stdout == ""
-      expect output.stderr.contains("the stray {stray} is")
+      expect output.stderr.contains("the stray {stray} is") and output.stderr.lines().size == 1
       return
     }
 
@@ -1264,8 +1264,15 @@ test "the steps agree with a model, can be carried out, and leave what the repor
     for step in result.steps {
       for source in step.sources {
         steps_model.check_values(source, step.path, promised, today.files)
+        steps_model.check_lost_spellings(source, step.path, output.stderr.lines(), today.files)
       }
     }
+
+    warnings = promised.value_spellings.map(variants => {
+      warning(variants.key, variants.spellings.map(each => "\"{each.text}\"").join(", "))
+    })
+
+    expect output.stderr == warnings.join("")
 
     rows = steps_model.carry_out(result.steps, today)
     expect rows.size == promised.proposed.files

@@ -185,3 +185,18 @@ pub fn check_values(source: Source, new_path: Str, result: Report, files: [Known
     }
   }
 }
+
+// A spelling that's in neither the source's new path nor its columns is lost for good, so some
+// warning has to give it. An unknown value has nothing to lose.
+pub fn check_lost_spellings(source: Source, new_path: Str, warnings: [Str], files: [Known]) {
+  for level in model.named(files, [source.path])[0].levels {
+    is_kept = new_path.split('/').has("{level.key}={level.spelling}")
+      or source.columns.any((key, value) => {
+        key == level.key and value == level.spelling.replace("%20", " ")
+      })
+
+    expect level.value is none
+      or is_kept
+      or warnings.any(line => line.contains(level.key) and line.contains("\"{level.spelling}\""))
+  }
+}
