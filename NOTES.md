@@ -55,6 +55,7 @@
 - A merged file is `merged-N`, with a dot and its format if it has one, and N from 1. A moved file keeps its name if nothing, not even an empty folder, is at that path when its turn comes. Otherwise `-N` goes before its first dot, or at the end, with N from 2. N is the lowest for which nothing in that folder has the name today, no unmerged file that's bound for it has the name, and no earlier step gave it.
 - A source's columns are the keys that the proposal drops, in the order of today's layout. Keys and values have their commonest spellings in the whole dataset, with `%XX` escapes undone.
 - With `--steps`, a survey that's incomplete exits with 3 and names the first path that it missed, even if a key of `--exact`, `--same` or `--keep` wasn't found. Otherwise a table's log refuses the run with 2, also ahead of such a key, whether the log is a folder, a file or a link. Otherwise the first step that a stray is in the way of, or that needs a new name of over 255 bytes on the disk, refuses the whole run with 2.
+- The warnings of spellings are written before the steps, even if there are 0 steps or only strays have the spellings. A run that's refused has none.
 - The steps are counted as the report counts things, as in `1 step` and `1,295 steps`.
 - A partition is named by the commonest spelling of each key and value. Each spelling is counted apart, so `PHX` in 3 files beats `PHO` and `pho` in 2 each, and a tie goes to the one that the survey met first.
 - `K`, `KB` and `KiB` all mean 1,024 bytes.

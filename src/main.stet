@@ -245,6 +245,11 @@ fn run(options: Options) -> u8 {
 }
 
 fn print_steps(result: Steps, as_json: Bool) {
+  // These come first, since a reader that stops early ends the program.
+  for variants in result.value_spellings {
+    io.print_error("tinytables: {text_report.spellings_warning(variants)}")
+  }
+
   output = if as_json { json.encode(result) + "\n" } else { text_report.render_steps(result) }
   io.with_stdout(add => add(output))
 }

@@ -565,7 +565,9 @@ test "the steps' JSON has each source's columns, with null for an unknown value"
       `{"action":"remove","path":"game=07/season=2024","sources":[]},`,
       `{"action":"remove","path":"game=07","sources":[]}]}`,
     ]
-    expect run_command("d --steps --keep season --json {tiny_sizes}") == printed(expected.join(""))
+    stderr = warning("game", `"7", "07"`) + warning("team", `"Golden%20State", "golden_state"`)
+    expect run_command("d --steps --keep season --json {tiny_sizes}")
+      == warned(stderr, expected.join(""))
   })
 }
 
@@ -582,7 +584,7 @@ test "the steps mend swapped and respelled folders, and reuse a name that a merg
   ]
   with_dataset(files, () => {
     command = "d --steps --keep season,team {tiny_sizes}"
-    expect run_command(command) == printed("""
+    expect run_command(command) == warned(warning("team", `"BOS", "bos"`), """
       8 steps to season/team
         merge into season=2024/team=BOS/merged-1.csv
           season=2024/team=BOS/a.csv
@@ -951,7 +953,8 @@ test "the steps give values that are called the same their commonest spelling" w
   ]
   with_dataset(files, () => {
     command = "d --same team=PHO,PHX --same team=BKN,BRK -w team=PHX --keep team --steps"
-    expect run_command("{command} {tiny_sizes}") == printed("""
+    stderr = warning("team", `"BRK", "BKN"`) + warning("team", `"PHX", "PHO"`)
+    expect run_command("{command} {tiny_sizes}") == warned(stderr, """
       12 steps to team
         merge into team=PHX/merged-1.csv
           team=PHO/game=1/a.csv, adding game=1
@@ -999,7 +1002,8 @@ test "lists that share a value join up, and columns get the commonest spelling" 
       `{"action":"remove","path":"season=2024/team=PHX","sources":[]},`,
       `{"action":"remove","path":"season=2024/team=BOS","sources":[]}]}`,
     ]
-    expect run_command("{command} {tiny_sizes}") == printed(expected.join(""))
+    stderr = warning("team", `"PHX", "SUN", "pho"`)
+    expect run_command("{command} {tiny_sizes}") == warned(stderr, expected.join(""))
   })
 }
 
@@ -1013,7 +1017,7 @@ test "--same applies to its own key alone" with scenarios {
   ]
   with_dataset(files, () => {
     command = "d --same team=PHX,PHO -w team=PHX --keep team,rival --steps"
-    expect run_command("{command} {tiny_sizes}") == printed("""
+    expect run_command("{command} {tiny_sizes}") == warned(warning("team", `"PHX", "PHO"`), """
       3 steps to team/rival
         merge into team=PHX/rival=BOS/merged-1.csv
           team=PHO/rival=BOS/a.csv
@@ -1070,7 +1074,7 @@ test "--same covers only the very spellings of an exact key" with scenarios {
   ]
   with_dataset(files, () => {
     command = "d --same team=PHX,PHO --exact team -w team=PHX --keep team --steps"
-    expect run_command("{command} {tiny_sizes}") == printed("""
+    expect run_command("{command} {tiny_sizes}") == warned(warning("team", `"PHX", "PHO"`), """
       2 steps to team
         merge into team=PHX/merged-1.csv
           team=PHO/a.csv

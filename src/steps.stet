@@ -13,15 +13,19 @@ import ./places { Binding }
 import ./proposals { Tuning }
 import ./questions { Question }
 import ./rehearsals { Rehearsal, Source, Step }
-import ./spellings { UsualSpellings }
+import ./spellings { UsualSpellings, Variants }
 import ./step_rules { can_all_be_done, is_inside, is_of, leaves_none_behind, takes_only_members }
 import ./survey { Survey }
 import ./trees { Tree }
 import ./typical
 
-pub data Steps { layout: List<Text>, steps: List<Step> }
+// `value_spellings` is as in the report. The steps treat each value's spellings as one.
+pub data Steps { layout: List<Text>, steps: List<Step>, value_spellings: List<Variants> = [] }
 
-pub Steps is Json { writes_null = true }
+pub Steps is Json {
+  writes_null = true
+  skip value_spellings
+}
 
 // A merge group or an unmerged file, and the folder that it's bound for.
 data Transfer { files: List<File>, folder: Text }
@@ -54,7 +58,8 @@ pub fn build(
   }
 
   surveyed = survey.of(found.files, layout)
-  usual = spellings.collect(found.files).usual()
+  spelled = spellings.collect(found.files)
+  usual = spelled.usual()
   asked = if given.is_empty() { typical.questions_for(surveyed, usual) } else { given }
   plan = proposals.propose(surveyed, asked, tuning, chosen).plan
   dropped = layout.filter(key => not plan.layout.has(key))
@@ -63,7 +68,7 @@ pub fn build(
   spec move = Move { today: layout, proposed: plan.layout, usual }
   proof plan_follows_the_move(plan, surveyed, found.files, tuning.sizes, move)
   proof steps_follow_the_move(steps, transfers, plan, found.files, move)
-  Steps { layout: plan.layout, steps }
+  Steps { layout: plan.layout, steps, value_spellings: spelled.varied_values() }
 }
 
 // Returns the merges and then the moves. A file that's in its folder already needn't move.

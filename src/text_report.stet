@@ -218,3 +218,10 @@ fn source_line(source: Source) -> Text {
   columns = source.columns.map((key, value) => "{key}={value else "NULL"}")
   "{source.path}, adding {columns.join(", ")}"
 }
+
+pub fn spellings_warning(variants: Variants) -> Text {
+  quoted = variants.spellings.map(each => "\"{each.text}\"").join(", ")
+  printf.replace_control_chars(
+    "the steps treat these spellings of {variants.key} as one value: {quoted}"
+  )
+}
