@@ -152,6 +152,54 @@ test "times are never put in the wrong order, and padded ones in one style alway
   expect order == expected or (order is none and not (style.is_padded and b_style == style))
 }
 
+type Year = Int where 2023 <= it <= 2025
+
+// A year and what's counted within it, as in 2024W9 or 2024.10.5.
+data Period { year: Year, first: u8, second: u8? }
+
+fn Period.rank(self) -> List<Int> {
+  ranks: List<Int> = [@year, @first]
+  if @second is some(second) { ranks + [Int(second)] } else { ranks }
+}
+
+fn Period.spelled(self, mark: Str, width: Int) -> Text {
+  "{@year}{@rank()[1..].map(number => "{mark}{number.zero_pad(width)}").join("")}"
+}
+
+test "whatever follows the year, periods are never in the wrong order, and padded ones have one" (
+  a: Period,
+  other: Period,
+  byte: u8,
+  is_exact: Bool,
+) {
+  mark = each(".", "W", "\u{5e74}", "{Char(byte % 128)}")
+  b = each(other, Period { ..other, year: a.year }, Period { ..a, second: other.second })
+  (b_mark, width) = (each(mark, "-"), each(1, 3))
+  (left, right) = (a.spelled(mark, width), b.spelled(b_mark, width))
+  is_number = not is_exact and [left, right].any(text => read(text) is some(:number(_)))
+  if mark[0].is_digit() or is_number { return }
+
+  expected: Order = if a.rank() < b.rank() { :below } else if a == b { :same } else { :above }
+  order = order_as(is_exact, left, right)
+  is_plain = width == 3 and b_mark == mark and read_number(left) is none
+  expect order == expected or (order is none and not is_plain)
+}
+
+test "an exact key's 2024.10 has an order just where a decimal and a month would agree" {
+  endings = ["0", "00", "01", "09", "1", "10", "100", "11", "12", "19", "2", "9", "90"]
+  (a, b) = (endings[each(0..endings.size)], endings[each(0..endings.size)])
+  (as_decimals, as_months) = (order_of("2024.{a}", "2024.{b}"), order_of(a, b))
+  expected: Order? = if a == b {
+    :same
+  } else if as_decimals == as_months and as_decimals != :same {
+    as_decimals
+  } else {
+    none
+  }
+
+  expect order_as(true, "2024.{a}", "2024.{b}") == expected
+}
+
 fn season(year: Int, is_long: Bool, stage: Str) -> Text {
   "{year}-{if is_long { "{year + 1}" } else { ((year + 1) % 100).zero_pad(2) }}{stage}"
 }
