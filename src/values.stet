@@ -118,21 +118,24 @@ pub fn compare(left: Value, right: Value) -> Order? {
 
 // Whether the order as text may not be the one that's meant. Whoever asks for an exact key's
 // jerseys below 10 may well mean 9 too, and 2024-1-5-09 comes before 2024-01-06 in time.
+// An exact key's 2024.10 may be a number or a month, so it's tried as both.
 fn has_two_orders(left: Str, right: Str) -> Bool {
-  (left_number, right_number) = if starts_with_year(left) and starts_with_year(right) {
-    digits_at_difference(left, right) else return false
-  } else {
-    (left, right)
-  }
+  is_left_first = left < right
+  if sizes_disagree(left, right, is_left_first) { return true }
+  if not (starts_with_year(left) and starts_with_year(right)) { return false }
 
-  a = read_number(left_number) else return false
-  b = read_number(right_number) else return false
-  a == b or a.is_below(b) != (left < right)
+  (left_digits, right_digits) = digits_at_difference(left, right) else return false
+  sizes_disagree(left_digits, right_digits, is_left_first)
 }
 
-fn starts_with_year(text: Str) -> Bool {
-  text.skip(0, digits) == 4 and text.get(4) is some(next) and separators.has(next)
+// Whether both are numbers, and their sizes don't give this order.
+fn sizes_disagree(left: Str, right: Str, is_left_first: Bool) -> Bool {
+  a = read_number(left) else return false
+  b = read_number(right) else return false
+  a == b or a.is_below(b) != is_left_first
 }
+
+fn starts_with_year(text: Str) -> Bool { text.skip(0, digits) == 4 and text.size > 4 }
 
 // Returns the run of digits in each text that reaches the first byte in which they differ. Returns
 // none if one text only adds to the other.
