@@ -98,11 +98,21 @@ test "whatever isn't a regular file is a gap, and isn't hidden" {
   expect listing.hidden == list("d", Reader {}).hidden
 }
 
-test "a file that can't be looked up is a gap, unless it has been removed" {
+const gone = "it was moved or removed during the survey"
+
+test "a file that can't be looked up is a gap, even if it has been removed" {
   expect list_with(:failure(:denied)).gaps == [Gap { path: "a=1/z", reason: "access is denied" }]
 
   listing = list_with(:failure(:missing))
-  expect paths(listing) == ["_id=7/w", "a=1/b=2/x", "top"] and listing.gaps == []
+  expect paths(listing) == ["_id=7/w", "a=1/b=2/x", "top"]
+  expect listing.gaps == [Gap { path: "a=1/z", reason: gone }]
+}
+
+test "a folder that's gone when it's looked up is a gap" {
+  FileInfo.stat.answer_next(:failed(:missing))
+  listing = list("d", Reader {})
+  expect paths(listing) == ["a=1/b=2/x", "a=1/z", "top"]
+  expect listing.gaps == [Gap { path: "_id=7", reason: gone }]
 }
 
 test "a dataset is refused once its sizes reach 8 EiB" {
