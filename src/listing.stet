@@ -60,14 +60,13 @@ fn Lister.visit(edit self, entry: WalkEntry) -> WalkAction {
   claim (old @listing.folders).is_prefix_of(@listing.folders)
   claim (old @listing.gaps).is_prefix_of(@listing.gaps)
 
-  // The walk goes on into every folder, and any other entry that still exists is a file or a gap.
+  // The walk goes on into every folder, and any other entry is a file or a gap.
   claim if succeeds { result is :enter | :skip }
   claim if succeeds and entry.event is not :leaving(..) and not is_hidden(entry.name) {
     if entry.event is :found(:folder) {
       result is :enter and @listing.folders.size == (old @listing.folders).size + 1
     } else {
       accounted_for(@listing) == accounted_for(old @listing) + 1
-        or file_trees.metadata_of returned none
     }
   }
 
