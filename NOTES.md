@@ -21,10 +21,12 @@
 15. Files whose paths differ only in values that I've called the same are never in different partitions.
 16. The order of my `--same` lists, and of their values, changes no answer.
 17. No steps are ever listed for a dataset in which the survey met `_delta_log`, `_spark_metadata` or `.hoodie`.
+18. A name that the survey saw, and that isn't hidden, is either surveyed or reported as not surveyed.
 
 ## Other rules
 - Every regular file is a data file, whatever its extension, unless its name or a folder's starts with `.`, or starts with `_` and has no `=`. Those are counted as hidden.
 - Links inside the dataset aren't followed. They, pipes, devices and whatever can't be read are listed as not surveyed. Mounts are entered, and each name of a hard-linked file counts.
+- A file or a folder that was in its folder's listing, and is gone when it's looked at, is listed as not surveyed under its old path. If a folder is renamed while the survey is inside it, that goes for the folders in it that are still to be entered.
 - A file's size is its length, even if it's sparse. A dataset of 8 EiB or more is refused.
 - Keys ignore case and `%XX` escapes. Folders with no data files are ignored.
 - The layout is the set of keys that most folders have, in its commonest order. Ties go to more files, and then to more keys.

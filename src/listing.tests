@@ -39,6 +39,17 @@ test "a folder that can't be read is a gap, and the rest is still listed" {
   expect listing.gaps == [Gap { path: "a=1/b=2", reason: "access is denied" }]
 }
 
+test "each name in a folder that can't be searched is a gap" {
+  file_details.chmod("d/a=1", 0o400)
+  expect list("d", Reader {}).gaps.map(gap => gap.path) == ["a=1/b=2", "a=1/z"]
+}
+
+test "names come in the order of their bytes, even if they aren't UTF-8" {
+  names = [system.decode_file_name([0x80]), "\u{e9}"]
+  for name in names { io.save("d/{name}", "") }
+  expect paths(list("d", Reader {})).last_items(2) == names
+}
+
 test "a link is a gap, but the dataset's top may be one" {
   file_details.make_symlink("a=1", "d/a=2")
   file_details.make_symlink("d", "latest")

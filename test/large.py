@@ -2,6 +2,7 @@
 """Runs the built program on a dataset of 100,000 files, on large files, and on a tree that's very deep."""
 import json
 import os
+import resource
 import subprocess
 
 
@@ -73,3 +74,18 @@ make_file("b", 2, folder)
 
 report = survey("deep")
 assert len(report["layout"]) == 100 and report["merge_groups"][0]["bytes"] == 3
+
+# The survey has to come back to each of 1,500 levels, and can't keep them all open.
+os.mkdir("comb")
+folder = os.open("comb", os.O_RDONLY)
+paths = []
+for level in range(1500):
+    for name in ["further-down", "side"]:
+        os.mkdir(name, dir_fd=folder)
+    make_file("side/a", 1, folder)
+    paths.append("further-down/" * level + "side/a")
+    above, folder = folder, os.open("further-down", os.O_RDONLY, dir_fd=folder)
+    os.close(above)
+
+resource.setrlimit(resource.RLIMIT_NOFILE, (200, 200))
+assert [stray["path"] for stray in survey("comb", exit_code=1)["strays"]] == paths[::-1]
