@@ -1,8 +1,9 @@
 #!/usr/bin/env python3
-"""Asks the built program 1,000 questions about a million files."""
+"""Checks that questions take time by the folder and not by the file, up to a million files."""
 import datetime
 import json
 import os
+import resource
 import subprocess
 
 FILES_A_DAY = 274
@@ -31,6 +32,20 @@ def ask(top, questions, *options):
     assert result.returncode in (0, 1), result.stderr
     return result.stdout
 
+
+def cpu_seconds(*arguments):
+    before = resource.getrusage(resource.RUSAGE_CHILDREN).ru_utime
+    ask(*arguments)
+    return resource.getrusage(resource.RUSAGE_CHILDREN).ru_utime - before
+
+
+# With few folders, questions of any kind add little, whether files are merged, left or strays.
+make_days("crowded", 10, 10_000)
+kinds = [f"date >= {day(3)}", f"date in ({day(1)}, {day(2)})", f"date != {day(1)}", "date < 7", "absent = 1"]
+for options in [[], ["--small", "0"], ["--layout", "other"], ["--steps"], ["--steps", "--layout", "other"]]:
+    few = cpu_seconds("crowded", kinds, *options)
+    many = cpu_seconds("crowded", kinds * 4000, *options)
+    assert many < 3 * few + 1, (options, few, many)
 
 make_days("decade", 3650, FILES_A_DAY)
 months = [f"date between {day(start)} and {day(start + 30)}" for start in range(0, 3000, 3)]
