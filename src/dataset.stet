@@ -47,6 +47,8 @@ pub fn total_size(files: [File]) -> Int { files.sum(file => file.size) }
 
 pub fn Folder.keys(self) -> List<Text> { @levels.map(level => level.key) }
 
+pub fn Folder.has_key(self, key: Str) -> Bool { @levels.any(level => level.key == key) }
+
 // Reads keys and values, wherever they're written, so that filters and folders agree.
 pub data Reader { exact_keys: List<Text> = [], synonyms: Map<Text, Frozen<Synonyms>> = Map() }
 
@@ -168,6 +170,4 @@ pub fn by_folder(files: [File]) -> List<List<File>> {
   files.group_by(file => file.folder.path).values()
 }
 
-pub fn has_key(files: [File], key: Str) -> Bool {
-  files.any(file => file.folder.levels.any(level => level.key == key))
-}
+pub fn has_key(files: [File], key: Str) -> Bool { files.any(file => file.folder.has_key(key)) }

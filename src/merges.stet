@@ -5,7 +5,7 @@ import ./dataset { File }
 import ./packing { Output, Sizes }
 import ./places { Place }
 import ./proofs/sums { count_of_flat_map, sum_of_flat_map, sums_by_index }
-import ./questions { Cost, Question, if_opened }
+import ./questions { Batch, Cost, Question, if_opened }
 
 pub data Partition { place: Place, outputs: List<Output>, bytes: Int }
 
@@ -140,10 +140,12 @@ pub fn Partition.unmerged(self) -> List<File> {
 pub fn Plan.file_count(self) -> Int { @partitions.sum(partition => partition.outputs.size) }
 
 // What a question would cost afterward. Strays stay where they are.
-pub fn Plan.cost(self, question: Question, strays: [File]) -> Cost {
-  claim result.files == questions.files_opened(question, strays) + outputs_opened(question, self)
+pub fn Plan.cost(self, question: Question, strays: [Batch]) -> Cost {
+  claim result.files
+    == strays.sum(each => if_opened(question, each.folder.place, each.files))
+      + outputs_opened(question, self)
   claim result.bytes
-    == questions.bytes_opened(question, strays)
+    == strays.sum(each => if_opened(question, each.folder.place, each.bytes))
       + @partitions.sum(each => if_opened(question, each.place, each.bytes))
 
   var cost = question.cost(strays)

@@ -18,7 +18,7 @@ expect outputs_under([]) == "abcde"
 
 test "a key that the layout drops is unknown, and strays still count" {
   question = question_syntax.parse("s=1 and t=y", dataset.Reader {})
-  strays = samples.files(["s=1/f", "s=2/g"])
+  strays = questions.batches_of(samples.files(["s=1/f", "s=2/g"]))
   expect sample_plan(["s", "t"]).cost(question, strays)
     == Cost { files: 2, bytes: 2, unsure_files: 1 }
   expect sample_plan(["s"]).cost(question, strays) == Cost { files: 3, bytes: 5, unsure_files: 3 }

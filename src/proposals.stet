@@ -68,11 +68,12 @@ pub spec fn is_sound(
 }
 
 fn outcome(plan: Plan, strays: [File], asked: [Question]) -> Outcome {
+  batches = questions.batches_of(strays)
   Outcome {
     layout: plan.layout,
     partitions: plan.partitions.size,
     files: plan.file_count() + strays.size,
-    costs: asked.map(question => plan.cost(question, strays)),
+    costs: asked.map(question => plan.cost(question, batches)),
   }
 }
 

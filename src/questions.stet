@@ -1,5 +1,5 @@
 // Works out which files a question has to open.
-import ./dataset { File }
+import ./dataset { File, Folder }
 import ./places { Place }
 import ./synonyms { Synonyms }
 import ./values { Order, Value }
@@ -161,13 +161,53 @@ pub fn Cost.add(edit self, verdict: Verdict, files: Int, bytes: Int) {
   if verdict == :unsure { @unsure_files += files }
 }
 
+// Files of one folder, which every question treats alike. A folder can have very many, and there
+// can be thousands of questions, so those are only put to batches.
+pub data Batch { folder: Frozen<Folder>, files: Int, bytes: Int }
+
+spec fn if_unsure(question: Question, place: Place, amount: Int) -> Int {
+  if question.verdict(place) == :unsure { amount } else { 0 }
+}
+
+// The question's totals over the batches are its totals over the files.
+pub spec fn stand_for(batches: [Batch], files: [File], question: Question) -> Bool {
+  batches.sum(each => if_opened(question, each.folder.place, each.files))
+      == files_opened(question, files)
+    and batches.sum(each => if_opened(question, each.folder.place, each.bytes))
+      == bytes_opened(question, files)
+    and batches.sum(each => if_unsure(question, each.folder.place, each.files))
+      == files.count(file => question.verdict(file.folder.place) == :unsure)
+}
+
+// Neighbors that share a folder share a batch.
+pub fn batches_of(files: [File]) -> List<Batch> {
+  claim every question: Question { stand_for(result, files, question) }
+
+  var batches = List<Batch>()
+  for at, file in files {
+    invariant every question: Question { stand_for(batches, files[..at], question) }
+
+    if edit batches.last() is some(last) and last.folder == file.folder {
+      last.files += 1
+      last.bytes += file.size
+    } else {
+      batches.push(Batch { folder: file.folder, files: 1, bytes: file.size })
+    }
+  }
+
+  batches
+}
+
 // The cost of reading the files where they are now.
-pub fn Question.cost(self, files: [File]) -> Cost {
-  claim result.files == files_opened(self, files)
-  claim result.bytes == bytes_opened(self, files)
-  claim result.unsure_files == files.count(file => @verdict(file.folder.place) == :unsure)
+pub fn Question.cost(self, batches: [Batch]) -> Cost {
+  claim result.files == batches.sum(each => if_opened(self, each.folder.place, each.files))
+  claim result.bytes == batches.sum(each => if_opened(self, each.folder.place, each.bytes))
+  claim result.unsure_files == batches.sum(each => if_unsure(self, each.folder.place, each.files))
 
   var cost = Cost {}
-  for file in files { cost.add(@verdict(file.folder.place), 1, file.size) }
+  for batch in batches {
+    cost.add(@verdict(batch.folder.place), batch.files, batch.bytes)
+  }
+
   cost
 }

@@ -66,8 +66,15 @@ test "unknown keys are counted, unless another filter rules the file out" {
   ]
   boston = Filter { key: "team", test: :one_of([value("bos")]) }
   latest = Filter { key: "season", test: :one_of([value("2024")]) }
-  expect ask([boston]).cost(files) == Cost { files: 4, bytes: 29, unsure_files: 3 }
-  expect ask([boston, latest]).cost(files) == Cost { files: 3, bytes: 21, unsure_files: 2 }
+  batches = batches_of(files)
+  expect ask([boston]).cost(batches) == Cost { files: 4, bytes: 29, unsure_files: 3 }
+  expect ask([boston, latest]).cost(batches) == Cost { files: 3, bytes: 21, unsure_files: 2 }
+}
+
+test "only neighbors in one folder share a batch" {
+  files = samples.files(["a=1/w", "a=1/x", "a=1/y=2/x", "a=1/z", "a=01/x"])
+  expect batches_of(files).map(batch => "{batch.folder.path} {batch.files} {batch.bytes}")
+    == ["a=1 2 2", "a=1/y=2 1 1", "a=1 1 1", "a=01 1 1"]
 }
 
 // Each list is written as in "1,2".

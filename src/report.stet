@@ -10,7 +10,7 @@ import ./merges { Plan }
 import ./packing { Output, Sizes }
 import ./proofs/sums { sum_of_flat_map }
 import ./proposals { Outcome, Tuning, exact_work }
-import ./questions { Cost, Question }
+import ./questions { Batch, Cost, Question }
 import ./report_rules {
   are_left, are_members, count_with_path, is_achievable, share_a_partition, shows,
 }
@@ -151,7 +151,8 @@ pub fn build(
   spelled = spellings.collect(found.files)
   usual = spelled.usual()
   asked = if given.is_empty() { typical.questions_for(surveyed, usual) } else { given }
-  answers = asked.map(question => answer(question, found.files))
+  batches = questions.batches_of(found.files)
+  answers = asked.map(question => answer(question, batches))
   work_today = proposals.work(answers.map(each => each.cost), tuning.open_cost)
   proposal = proposals.propose(surveyed, asked, tuning, chosen)
   prove every path: Text {
@@ -261,10 +262,10 @@ fn stray(file: File, layout: [Text]) -> Stray {
   Stray { path: file.path(), bytes: file.size, reason }
 }
 
-fn answer(question: Question, files: [File]) -> Answer {
+fn answer(question: Question, batches: [Batch]) -> Answer {
   keys = Set.of(question.filters.map(filter => filter.key)).keys()
-  absent_keys = keys.filter(key => not dataset.has_key(files, key))
-  Answer { question: question.text, cost: question.cost(files), absent_keys }
+  absent_keys = keys.filter(key => not batches.any(batch => batch.folder.has_key(key)))
+  Answer { question: question.text, cost: question.cost(batches), absent_keys }
 }
 
 fn alternative(outcome: Outcome, tuning: Tuning, work_today: i128) -> Alternative {
