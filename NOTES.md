@@ -1,7 +1,7 @@
 # Notes
 
 ## Open questions about the spec
-- **Where in a range does a value with several codes fall?** The ticket on `--same` doesn't say. Here no code outranks another, so a file is opened as unsure wherever the codes disagree, which keeps rules 4 and 16. Should the commonest code decide instead? Some files that a range opens without `--same` would then be skipped.
+None.
 
 ## Rules that must always hold
 1. Every data file belongs to exactly one partition or appears among the strays.
@@ -22,6 +22,7 @@
 16. The order of my `--same` lists, and of their values, changes no answer.
 17. No steps are ever listed for a dataset in which the survey met `_delta_log`, `_spark_metadata` or `.hoodie`.
 18. A name that the survey saw, and that isn't hidden, is either surveyed or reported as not surveyed.
+19. No range skips a file that it used to count: the rule on years can only make a file unsure.
 
 ## Other rules
 - Every regular file is a data file, whatever its extension, unless its name or a folder's starts with `.`, or starts with `_` and has no `=`. Those are counted as hidden.
@@ -39,7 +40,7 @@
 - Numbers are ordered by size and other values as text. A range filter can't order a number against a text, such as `2024` against `2023-24`, so it opens the file as unsure. It does the same for two values that start with a year and first differ in or just after a number, such as `2024-1-5 10:00` and `2024-01-31`, unless those numbers' sizes give the same order as the text. A text starts with a year if it has four digits and then anything but a digit, as `2024.1.5` and `2024W9` do.
 - Texts are ordered by their characters, once case and separators are evened out, so `game < G10` skips `G9`, and `player < Dean` skips `DeRozan`.
 - Where size and text give an exact key's numbers different orders, as for 9 and `jersey < 10`, a range filter opens the file as unsure. An exact key's `2024.10` is both a number and a text that starts with a year, and is unsure if either rule says so. For any other key it's only a number, equal to `2024.1`.
-- Values that `--same` joins are equal in a range too, so with `team=PHX,PHO`, `team <= PHO` wants `PHX` and `team < PHX` skips `PHO`. Otherwise each code of the file's value is compared with each code of the bound, even one that no folder has, and the file is unsure unless they all give one order. So `team < PHP` opens both as unsure, and so does `team < PHX` for `PHP`. Each end of a `between` is judged alone.
+- Values that `--same` joins are equal in a range too, so with `team=PHX,PHO`, `team <= PHO` wants `PHX` and `team < PHX` skips `PHO`. Otherwise no code outranks another: each code of the file's value is compared with each code of the bound, even one that no folder has, and the file is unsure unless they all give one order. So `team < PHP` opens both as unsure, and so does `team < PHX` for `PHP`. Each end of a `between` is judged alone.
 - A number with an exponent needs a point, as in `1.0E-4`, and an exponent that a 64-bit float could have. `1e3` is text, since it may be an id in hex.
 - Only the spellings that README.md lists are equal, unless `--same` joins them. Others stay apart, and `=` on one skips the other: `20240105` (a number), `2024.01.05` and `2024-01-05`, `Golden+State` and `Golden State`, `1e-05` and `0.00001`, and two spellings of a time of day.
 - If a name has a `%` that doesn't begin an escape, as `50%` does, none of its escapes are undone. Questions are read in the same way, so the value `FG%above` has to be asked for as `FG%25above`.
