@@ -22,7 +22,7 @@ None.
 16. The order of my `--same` lists, and of their values, changes no answer.
 17. No steps are ever listed for a dataset in which the survey met `_delta_log`, `_spark_metadata` or `.hoodie`.
 18. A name that the survey saw, and that isn't hidden, is either surveyed or reported as not surveyed.
-19. No range skips a file that it used to count: the rule on years can only make a file unsure.
+19. The rule on texts that start with a year can only make a file unsure. No range skips a file that it would count without that rule.
 
 ## Other rules
 - Every regular file is a data file, whatever its extension, unless its name or a folder's starts with `.`, or starts with `_` and has no `=`. Those are counted as hidden.

@@ -32,8 +32,10 @@ fn is_hidden(name: [u8]) -> Bool {
   name.starts_with(".") or (name.starts_with("_") and not name.has('='))
 }
 
-// Delta Lake, Spark's streams and Hudi keep a table's log under these names, which are all hidden.
+// Delta Lake, Spark's streams and Hudi keep a table's log under these names.
 const log_names: List<Text> = ["_delta_log", "_spark_metadata", ".hoodie"]
+
+claim every name in log_names { is_hidden(name) }
 
 // Returns the path of the log that comes first in byte order.
 pub fn Listing.first_log(self) -> Text? {
