@@ -1,4 +1,5 @@
-// These tests run the real main on a simulated machine.
+// Runs the real main on a simulated machine. The tests in end_to_end/ share these helpers, and each
+// of its files has one subject.
 import printf
 import random
 import shlex
@@ -9,18 +10,16 @@ import ./model
 import ./steps_model
 
 // Runs a test's commands on a machine that has files of these sizes in the folder d.
-fn with_dataset(files: [(Text, Size)], scene: fn()) {
+pub fn with_dataset(files: [(Text, Size)], scene: fn()) {
   scenarios.run(main, autostart: false, () => {
     for (path, size) in files { write_file("d/{path}", "x".repeat(size)) }
     scene()
   })
 }
 
-fn refusal(message: Str) -> CommandResult {
-  CommandResult { exit_code: 2, stderr: "tinytables: {message}\n" }
-}
+pub fn large_files(paths: [Str]) -> List<(Text, Size)> { paths.map(path => (copy path, 20)) }
 
-const untidy: List<(Text, Size)> = [
+pub const untidy: List<(Text, Size)> = [
   ("season=2024/team=BOS/a.csv", 10),
   ("season=2024/team=BOS/b.csv", 10),
   ("season=2024/team=BOS/_SUCCESS", 0),
@@ -29,6 +28,28 @@ const untidy: List<(Text, Size)> = [
   ("season=2024/lost.csv", 5),
   ("Team=LAL/season=2025/e.csv", 40),
 ]
+
+// With these, a file of 10 bytes or more is too large to merge.
+pub const tiny_sizes = "--target 40 --open-cost 10"
+
+pub fn report_of(command: Str) -> Report {
+  json.decode<Report>(run_command("{command} --json").stdout)
+}
+
+pub fn printed(lines: Str) -> CommandResult { CommandResult { exit_code: 0, stdout: "{lines}\n" } }
+
+// The spellings are given as they're shown, in quotes and with commas between them.
+pub fn warning(key: Str, spellings: Str) -> Text {
+  "tinytables: the steps treat these spellings of {key} as one value: {spellings}\n"
+}
+
+pub fn warned(stderr: Str, lines: Str) -> CommandResult {
+  CommandResult { ..printed(lines), stderr }
+}
+
+pub fn refusal(message: Str) -> CommandResult {
+  CommandResult { exit_code: 2, stderr: "tinytables: {message}\n" }
+}
 
 test "a survey finds swapped levels, spellings and strays" with scenarios {
   with_dataset(untidy, () => {
@@ -310,13 +331,6 @@ test "--keep and --small change the plan" with scenarios {
   })
 }
 
-// With these, a file of 10 bytes or more is too large to merge.
-const tiny_sizes = "--target 40 --open-cost 10"
-
-fn large_files(paths: [Str]) -> List<(Text, Size)> { paths.map(path => (copy path, 20)) }
-
-fn report_of(command: Str) -> Report { json.decode<Report>(run_command("{command} --json").stdout) }
-
 test "large files with one name clash in a coarser layout, and merged ones don't" with scenarios {
   var files = large_files(["season=2024/team=LAL/game=1/tracking.parquet"])
   for game in [1, 2, 10] {
@@ -498,395 +512,6 @@ test "the dataset has to be a folder" with scenarios {
   with_dataset([("a", 1)], () => {
     expect run_command("x") == refusal(`"x": no such file or folder`)
     expect run_command("d/a") == refusal(`"d/a": it isn't a folder`)
-  })
-}
-
-fn printed(lines: Str) -> CommandResult { CommandResult { exit_code: 0, stdout: "{lines}\n" } }
-
-fn warned(stderr: Str, lines: Str) -> CommandResult { CommandResult { ..printed(lines), stderr } }
-
-test "the steps merge, move and remove, and never touch a hidden name" with scenarios {
-  files: List<(Text, Size)> = [
-    ("season=2024/team=BOS/game=1/events.csv", 4),
-    ("season=2024/team=BOS/game=1/tracking.snappy.parquet", 20),
-    ("season=2024/team=BOS/game=2/events.csv", 5),
-    ("season=2024/team=BOS/game=2/tracking.snappy.parquet", 20),
-    ("season=2024/team=BOS/game=2/_SUCCESS", 0),
-    ("season=2024/team=BOS/game=10/events.csv", 6),
-    ("season=2024/team=BOS/game=10/tracking.snappy.parquet", 20),
-    ("season=2024/team=LAL/game=1/tracking.snappy.parquet", 30),
-  ]
-  with_dataset(files, () => {
-    command = "d --steps -w 'season=2024 and team=BOS' {tiny_sizes}"
-    expect run_command(command) == printed("""
-      8 steps to season/team
-        merge into season=2024/team=BOS/merged-1.csv
-          season=2024/team=BOS/game=1/events.csv, adding game=1
-          season=2024/team=BOS/game=10/events.csv, adding game=10
-          season=2024/team=BOS/game=2/events.csv, adding game=2
-        move to season=2024/team=BOS/tracking.snappy.parquet
-          season=2024/team=BOS/game=1/tracking.snappy.parquet, adding game=1
-        move to season=2024/team=BOS/tracking-2.snappy.parquet
-          season=2024/team=BOS/game=10/tracking.snappy.parquet, adding game=10
-        move to season=2024/team=BOS/tracking-3.snappy.parquet
-          season=2024/team=BOS/game=2/tracking.snappy.parquet, adding game=2
-        move to season=2024/team=LAL/tracking.snappy.parquet
-          season=2024/team=LAL/game=1/tracking.snappy.parquet, adding game=1
-        remove season=2024/team=LAL/game=1
-        remove season=2024/team=BOS/game=10
-        remove season=2024/team=BOS/game=1
-      """)
-  })
-}
-
-test "the steps' JSON has each source's columns, with null for an unknown value" with scenarios {
-  files: List<(Text, Size)> = [
-    ("season=2024/team=Golden%20State/game=7/a.csv", 3),
-    ("season=2024/team=Golden%20State/game=7/b.csv", 3),
-    ("game=07/season=2024/TEAM=golden_state/c.csv", 3),
-    ("season=2024/team=NULL/game=8/a.csv", 20),
-  ]
-  with_dataset(files, () => {
-    expected = [
-      `{"layout":["season"],"steps":[`,
-      `{"action":"merge","path":"season=2024/merged-1.csv","sources":[`,
-      `{"path":"game=07/season=2024/TEAM=golden_state/c.csv",`,
-      `"columns":{"team":"Golden State","game":"7"}},`,
-      `{"path":"season=2024/team=Golden%20State/game=7/a.csv",`,
-      `"columns":{"team":"Golden State","game":"7"}},`,
-      `{"path":"season=2024/team=Golden%20State/game=7/b.csv",`,
-      `"columns":{"team":"Golden State","game":"7"}}]},`,
-      `{"action":"move","path":"season=2024/a.csv","sources":[`,
-      `{"path":"season=2024/team=NULL/game=8/a.csv","columns":{"team":null,"game":"8"}}]},`,
-      `{"action":"remove","path":"season=2024/team=NULL/game=8","sources":[]},`,
-      `{"action":"remove","path":"season=2024/team=NULL","sources":[]},`,
-      `{"action":"remove","path":"season=2024/team=Golden%20State/game=7","sources":[]},`,
-      `{"action":"remove","path":"season=2024/team=Golden%20State","sources":[]},`,
-      `{"action":"remove","path":"game=07/season=2024/TEAM=golden_state","sources":[]},`,
-      `{"action":"remove","path":"game=07/season=2024","sources":[]},`,
-      `{"action":"remove","path":"game=07","sources":[]}]}`,
-    ]
-    stderr = warning("game", `"7", "07"`) + warning("team", `"Golden%20State", "golden_state"`)
-    expect run_command("d --steps --keep season --json {tiny_sizes}")
-      == warned(stderr, expected.join(""))
-  })
-}
-
-test "the steps mend swapped and respelled folders, and reuse a name that a merge has freed"
-    with scenarios {
-  files: List<(Text, Size)> = [
-    ("season=2024/team=BOS/big.csv", 20),
-    ("season=2024/team=BOS/a.csv", 2),
-    ("season=2024/team=BOS/b.csv", 2),
-    ("season=2024/team=bos/big.csv", 20),
-    ("team=BOS/season=2024/a.csv", 20),
-    ("season=2024/team=NULL/x.csv", 20),
-    ("season=2024/late.csv", 1),
-  ]
-  with_dataset(files, () => {
-    command = "d --steps --keep season,team {tiny_sizes}"
-    expect run_command(command) == warned(warning("team", `"BOS", "bos"`), """
-      8 steps to season/team
-        merge into season=2024/team=BOS/merged-1.csv
-          season=2024/team=BOS/a.csv
-          season=2024/team=BOS/b.csv
-        move to season=2024/team=__HIVE_DEFAULT_PARTITION__/x.csv
-          season=2024/team=NULL/x.csv
-        move to season=2024/team=BOS/big-2.csv
-          season=2024/team=bos/big.csv
-        move to season=2024/team=BOS/a.csv
-          team=BOS/season=2024/a.csv
-        remove team=BOS/season=2024
-        remove team=BOS
-        remove season=2024/team=bos
-        remove season=2024/team=NULL
-      """)
-  })
-}
-
-test "a new name avoids strays, and the names of files that are still to be moved" with scenarios {
-  files: List<(Text, Size)> = [
-    ("team=BOS/merged-1.csv", 1),
-    ("team=BOS/big.csv", 20),
-    ("team=BOS/game=1/a.csv", 9),
-    ("team=BOS/game=1/b.csv", 9),
-    ("team=BOS/game=1/c.csv", 9),
-    ("team=BOS/game=1/big.csv", 20),
-    ("team=BOS/game=2/a.csv", 9),
-    ("team=BOS/game=2/b.csv", 9),
-    ("team=BOS/game=2/c.csv", 9),
-    ("team=BOS/game=2/big-2.csv", 20),
-    ("team=BOS/game=2/merged-2.csv", 20),
-  ]
-  with_dataset(files, () => {
-    command = "d --steps --layout team,game --keep team {tiny_sizes}"
-    expect run_command(command) == printed("""
-      7 steps to team
-        merge into team=BOS/merged-3.csv
-          team=BOS/game=1/a.csv, adding game=1
-          team=BOS/game=1/b.csv, adding game=1
-          team=BOS/game=1/c.csv, adding game=1
-          team=BOS/game=2/a.csv, adding game=2
-        merge into team=BOS/merged-4.csv
-          team=BOS/game=2/b.csv, adding game=2
-          team=BOS/game=2/c.csv, adding game=2
-        move to team=BOS/big-3.csv
-          team=BOS/game=1/big.csv, adding game=1
-        move to team=BOS/big-2.csv
-          team=BOS/game=2/big-2.csv, adding game=2
-        move to team=BOS/merged-2.csv
-          team=BOS/game=2/merged-2.csv, adding game=2
-        remove team=BOS/game=2
-        remove team=BOS/game=1
-      """)
-  })
-}
-
-test "the steps to a flat layout avoid a folder's name" with scenarios {
-  files: List<(Text, Size)> = [
-    ("team=BOS/game=1/000000_0", 3),
-    ("team=BOS/game=1/000001_0", 3),
-    ("team=BOS/game=1/a.1.csv.gz", 3),
-    ("team=BOS/game=1/old", 20),
-    ("team=LAL/game=/b.2.csv.gz", 3),
-    ("old/x.csv", 1),
-  ]
-  with_dataset(files, () => {
-    command = "d --steps --keep '' {tiny_sizes}"
-    expect run_command(command) == printed("""
-      7 steps to (flat)
-        merge into merged-1
-          team=BOS/game=1/000000_0, adding team=BOS, game=1
-          team=BOS/game=1/000001_0, adding team=BOS, game=1
-        merge into merged-1.csv.gz
-          team=BOS/game=1/a.1.csv.gz, adding team=BOS, game=1
-          team=LAL/game=/b.2.csv.gz, adding team=LAL, game=NULL
-        move to old-2
-          team=BOS/game=1/old, adding team=BOS, game=1
-        remove team=LAL/game=
-        remove team=LAL
-        remove team=BOS/game=1
-        remove team=BOS
-      """)
-  })
-}
-
-test "with no steps, there's just the first line" with scenarios {
-  files: List<(Text, Size)> = [
-    ("team=BOS/a.csv", 20),
-    ("team=BOS/b.csv", 3),
-    ("team=LAL/a.csv", 3),
-    ("late.csv", 3),
-  ]
-  with_dataset(files, () => {
-    expect run_command("d --steps --keep team --all {tiny_sizes}") == printed("0 steps to team")
-  })
-}
-
-test "the steps put the levels in the order that --keep gives" with scenarios {
-  files: List<(Text, Size)> = [
-    ("season=2023/team=BOS/a.csv", 20),
-    ("season=2023/team=LAL/a.csv", 20),
-    ("season=2023/team=LAL/.a.csv.crc", 1),
-    ("team=BOS/season=2024/a.csv", 20),
-  ]
-  with_dataset(files, () => {
-    expected = [
-      `{"layout":["team","season"],"steps":[`,
-      `{"action":"move","path":"team=BOS/season=2023/a.csv","sources":[`,
-      `{"path":"season=2023/team=BOS/a.csv","columns":{}}]},`,
-      `{"action":"move","path":"team=LAL/season=2023/a.csv","sources":[`,
-      `{"path":"season=2023/team=LAL/a.csv","columns":{}}]},`,
-      `{"action":"remove","path":"season=2023/team=BOS","sources":[]}]}`,
-    ]
-    expect run_command("d --steps --keep team,season --json {tiny_sizes}")
-      == printed(expected.join(""))
-  })
-}
-
-test "there are no steps if a stray is where a folder is needed" with scenarios {
-  files: List<(Text, Size)> = [
-    ("season=2023/team=BOS/a.csv", 20),
-    ("season=2024/team=BOS/a.csv", 20),
-    ("team=BOS", 3),
-  ]
-  with_dataset(files, () => {
-    expect run_command("d --steps --keep team {tiny_sizes}") == refusal(
-      "no steps are listed, since the stray team=BOS is where season=2023/team=BOS/a.csv needs a folder"
-    )
-  })
-}
-
-test "the steps' text is never shortened, and a name can't add a line to it" with scenarios {
-  with_dataset([("a=1%0A/x\n  remove y", 20)], () => {
-    expect run_command("d --steps --keep ''") == printed("""
-      2 steps to (flat)
-        move to x\u{fffd}  remove y
-          a=1%0A/x\u{fffd}  remove y, adding a=1\u{fffd}
-        remove a=1%0A
-      """)
-    for number in 0..30 { write_file("d/a=2/{number}", "") }
-    expect run_command("d --steps --keep '' {tiny_sizes}").stdout.lines().size == 1 + 31 + 2 + 2
-  })
-}
-
-test "there are no steps if a new name would be too long" with scenarios {
-  long = "n".repeat(254)
-  (paths, kept, too_long) = each(
-    (["a=1/{long}", "a=2/{long}"], "", "{long}-2"),
-    (["a=1/x.{long[..250]}", "a=2/y.{long[..250]}"], "", "merged-1.{long[..250]}"),
-    (["{long}=/x", "{long}=/y.csv"], "{long}", "{long}=__HIVE_DEFAULT_PARTITION__"),
-  )
-  size = if too_long.starts_with("merged") { 1 } else { 20 }
-  with_dataset(paths.map(path => (copy path, size)), () => {
-    result = run_command("d --steps --keep '{kept}' {tiny_sizes}")
-    expect result.exit_code == 2 and result.stdout == ""
-    expect result.stderr.ends_with(" needs {too_long}, whose name would pass 255 bytes\n")
-  })
-}
-
-test "an incomplete survey has no steps and exits with 3, whatever else is wrong" with scenarios {
-  with_dataset(large_files(["a=1/b=1/x", "a=2/b=1/x", "b=1"]), () => {
-    scenarios.main_host().edit_disk(disk => disk.denied = ["d/a=2"])
-    gap = "1 path couldn't be surveyed, starting with a=2: access is denied"
-    options = each("", "--json", "--keep b", "--keep c", "--exact c", "--same c=1,2")
-    expect run_command("d --steps {options}")
-      == CommandResult { exit_code: 3, stderr: "tinytables: no steps are listed, since {gap}\n" }
-  })
-}
-
-fn refusal_for_log(path: Str) -> CommandResult {
-  refusal("no steps are listed, since {path} is a table's own log, which lists its files by name")
-}
-
-const logged_table: List<(Text, Size)> = [
-  ("_delta_log/00000000000000000000.json", 2),
-  ("team=BOS/a.parquet", 2),
-  ("team=BOS/b.parquet", 3),
-]
-
-test "there are no steps for a table that has its own log" with scenarios {
-  with_dataset(logged_table, () => {
-    options = each("", "--json", "--keep c", "--exact c", "--same c=1,2")
-    expect run_command("d --steps {options} {tiny_sizes}") == refusal_for_log("_delta_log")
-  })
-}
-
-test "of several logs, the first in byte order is named" with scenarios {
-  // A dash comes before a slash, though the survey enters a=x before a=x-y.
-  (first, other) =
-    each(("team=BOS/.hoodie", "team=LAL/_spark_metadata"), ("a=x-y/_spark_metadata", "a=x/.hoodie"))
-  with_dataset(large_files(["team=BOS/a.parquet", "{first}/0", "{other}/0"]), () => {
-    expect run_command("d --steps --json") == refusal_for_log(first)
-  })
-}
-
-test "a log changes neither the report nor the exit code of an incomplete survey" with scenarios {
-  with_dataset(logged_table, () => {
-    for (path, size) in logged_table {
-      write_file("plain/{path.replace("_delta_log", "_other")}", "x".repeat(size))
-    }
-
-    options = "-w team=BOS {tiny_sizes}"
-    result = run_command("d {options}")
-    expect result.exit_code == 0 and result == run_command("plain {options}")
-
-    scenarios.main_host().edit_disk(disk => disk.denied = ["d/team=BOS"])
-    expect run_command("d --steps").exit_code == 3
-  })
-}
-
-table Extra      | name_on_disk: Str | is_log: Bool {
-  delta          | "_delta_log"      | true
-  spark          | "_spark_metadata" | true
-  hudi           | ".hoodie"         | true
-  backup         | "_delta_log.bak"  | false
-  in_capitals    | "_DELTA_LOG"      | false
-  with_prefix    | "._delta_log"     | false
-  without_dot    | "hoodie"          | false
-  parquet_footer | "_metadata"       | false
-}
-
-table Spot   | prefix: Str     | is_surveyed: Bool {
-  top        | ""              | true
-  partition  | "a=x/"          | true
-  with_dash  | "a=x-y/"        | true
-  no_data    | "old/empty/"    | true
-  dotted     | ".old/"         | false
-  unfinished | "a=x/_pending/" | false
-}
-
-test "steps are refused just if a surveyed folder holds a log" (
-  extras: Set<(Spot, Extra)>,
-  are_folders: Bool,
-) with scenarios {
-  placed = extras.keys().first_items(4)
-  logs = placed.filter_map(((spot, extra)) => {
-    if spot.is_surveyed and extra.is_log { "{spot.prefix}{extra.name_on_disk}" } else { none }
-  })
-
-  with_dataset([("a=x/1.csv", 1), ("a=x/2.csv", 1)], () => {
-    for (spot, extra) in placed {
-      write_file("d/{spot.prefix}{extra.name_on_disk}{if are_folders { "/0" } else { "" }}", "")
-    }
-
-    result = run_command("d --steps")
-    if logs.sorted().first() is some(first) {
-      expect result == refusal_for_log(first)
-    } else {
-      expect result.exit_code == 0 and result.stdout.contains("merge into")
-    }
-  })
-}
-
-// The spellings are given as they're shown, in quotes and with commas between them.
-fn warning(key: Str, spellings: Str) -> Text {
-  "tinytables: the steps treat these spellings of {key} as one value: {spellings}\n"
-}
-
-test "the steps warn that they join two spellings, and look-alikes of logs don't stop them"
-    with scenarios {
-  files: List<(Text, Size)> = [
-    ("jersey=0/a.csv", 2),
-    ("jersey=0/b.csv", 1),
-    ("jersey=00/a.csv", 3),
-    ("_delta_log.bak/0.json", 2),
-    (".old/_delta_log/0.json", 2),
-  ]
-  with_dataset(files, () => {
-    command = "d --steps --keep jersey {tiny_sizes}"
-    stderr = warning("jersey", `"0", "00"`)
-    expect run_command(command) == warned(stderr, """
-      2 steps to jersey
-        merge into jersey=0/merged-1.csv
-          jersey=0/a.csv
-          jersey=0/b.csv
-          jersey=00/a.csv
-        remove jersey=00
-      """)
-    expect run_command("{command} --json").stderr == stderr
-    expect run_command("{command} --exact jersey").stderr == ""
-    expect run_command("d").stderr == ""
-  })
-}
-
-test "no warning is left out or cut short, even with no steps to take" with scenarios {
-  paddings = List.filled_by(60, count => "0".repeat(count))
-  paths = List.filled_by(12, n => paddings.map(zeros => "a={zeros}{n + 10}/x")).join([])
-  with_dataset(paths.map(path => (path, 1)), () => {
-    result = run_command("d --steps --layout b")
-    expect result.exit_code == 0 and result.stdout == "0 steps to b\n"
-    expected = List.filled_by(12, n => {
-      warning("a", paddings.reversed().map(zeros => "\"{zeros}{n + 10}\"").join(", "))
-    })
-
-    expect result.stderr == expected.join("")
-  })
-}
-
-test "a name can't add a line to a warning" with scenarios {
-  with_dataset([("k\u{1b}=a\nb/x", 1), ("k\u{1b}=A\nb/x", 1)], () => {
-    expect run_command("d --steps").stderr == warning("k\u{fffd}", "\"A\u{fffd}b\", \"a\u{fffd}b\"")
   })
 }
 
