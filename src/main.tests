@@ -2,7 +2,6 @@
 // of its files has one subject.
 import printf
 import random
-import shlex
 import sim
 import server/scenarios { CommandResult, run_command, write_file }
 import ./clashes { Clash }
@@ -98,196 +97,6 @@ test "--layout and --exact override what's inferred" with scenarios {
     expect run_command("d --exact taem") == refusal("--exact: no folder has the key taem")
     expect run_command("d --layout {each("a,,b", "a,A")}")
       == refusal("--layout needs different keys with commas between them")
-  })
-}
-
-test "--exact applies to questions as well as to folders" with scenarios {
-  with_dataset([("jersey=0/x", 1), ("jersey=00/x", 2), ("jersey=7/x", 4)], () => {
-    (question, bytes) = each(("jersey=00", 2), ("jersey=0", 1), ("jersey!=00", 5), ("jersey>0", 6))
-    source = each("-w '{question}'", "-q -")
-    output = run_command("d --json --exact Jersey {source}", input: question).stdout
-    expect json.decode<Report>(output).questions[0].cost.bytes == bytes
-  })
-}
-
-test "questions come from options and from a file" with scenarios {
-  with_dataset(untidy, () => {
-    write_file("asked", "\u{feff}# Weekly\r\n\r\nseason > 2024\r\nplayer = Tatum\r\n")
-    expect run_command("d -w team=BOS -q asked").stdout.contains("""
-      Questions
-            question        files  bytes  unsure
-        Q1  team=BOS            4   35 B       1
-        Q2  season > 2024       1   40 B       0
-        Q3  player = Tatum      6   95 B       6
-        An unsure file is opened because its path doesn't say whether it's wanted.
-        Q3: no folder has the key player.
-      """)
-    expect run_command("d -q -", input: "team=BOS") == run_command("d -w team=BOS")
-  })
-}
-
-test "a semicolon at the end of a question is dropped" with scenarios {
-  files: List<(Text, Size)> = [
-    ("team=BOS/game=6/a.csv", 20),
-    ("team=BOS/game=7/a.csv", 21),
-    ("team=LAL/game=7/a.csv", 22),
-    ("team=a;b/game=8/a.csv", 23),
-  ]
-  with_dataset(files, () => {
-    input = "game<7;\nteam in (BOS, LAL) ; \nteam='a;b';\n"
-    expect run_command("d -w 'team=BOS;' -q -", input: input).stdout.contains("""
-      Questions
-            question            files  bytes  unsure
-        Q1  team=BOS                2   41 B       0
-        Q2  game<7                  1   20 B       0
-        Q3  team in (BOS, LAL)      3   63 B       0
-        Q4  team='a;b'              1   23 B       0
-      """)
-  })
-}
-
-test "any other semicolon outside quotes is refused" with scenarios {
-  with_dataset(untidy, () => {
-    problem = "a semicolon has to be at the end, or in quotes"
-    expect run_command("d -w 'team=BOS; and game=7'")
-      == refusal(`--where "team=BOS; and game=7", column 9: ` + problem)
-    write_file("asked", "a=1;\na=1;;\n")
-    expect run_command("d -q asked") == refusal("asked, line 2, column 4: {problem}")
-  })
-}
-
-test "with no questions, a middling value of each key is asked for" with scenarios {
-  files: List<(Text, Size)> = [
-    ("a=1/x", 1),
-    ("a=1/y", 1),
-    ("a=1/z", 1),
-    ("a=2/x", 1),
-    ("a=3/x", 1),
-    ("a=3/y", 1),
-  ]
-  with_dataset(files, () => {
-    expect run_command("d").stdout.contains("""
-      Questions (made up: give your own with --where)
-            question  files  bytes  unsure
-        Q1  a=3           2    2 B       0
-      """)
-  })
-}
-
-test "a made-up question quotes what --where couldn't read bare" with scenarios {
-  with_dataset([("season=2024/home team=Golden State/player=De'Aaron/a.csv", 20)], () => {
-    expect run_command("d").stdout.contains("""
-      Questions (made up: give your own with --where)
-            question                    files  bytes  unsure
-        Q1  season=2024                     1   20 B       0
-        Q2  'home team'='Golden State'      1   20 B       0
-        Q3  player='De''Aaron'              1   20 B       0
-      """)
-  })
-}
-
-test "a made-up question can be passed to --where" with scenarios {
-  (folder, question) = each(
-    ("team=a;b", "team='a;b'"),
-    ("team=Golden%20State", "team=Golden%20State"),
-    ("team=Golden\u{a0}State", "team='Golden\u{a0}State'"),
-    ("a%3Db==c", "'a=b'='=c'"),
-    ("FG%=50%", "fg%=50%"),
-    ("FG%25above=1", "fg%25above=1"),
-    ("-diff=1", "-diff=1"),
-  )
-  with_dataset([("{folder}/a.csv", 20)], () => {
-    made_up = report_of("d").questions
-    expect made_up.map(answer => answer.question) == [question]
-    expect report_of(shlex.join(["d", "--where", question])).questions == made_up
-  })
-}
-
-const name_pieces: List<Text> = [
-  "a",
-  "B",
-  "7",
-  "41",
-  "and",
-  "not",
-  "-",
-  "#",
-  "%",
-  "%25",
-  "%20",
-  "%3D",
-  "%27",
-  "%ff",
-  " ",
-  "\t",
-  "\u{a0}",
-  "\u{2003}",
-  "=",
-  "<",
-  ">",
-  "!",
-  "(",
-  ")",
-  ",",
-  ";",
-  "'",
-  "\"",
-  "\\",
-  "\u{130}",
-  "\u{301}",
-]
-
-type Piece = Int where 0 <= it < name_pieces.size
-type Pieces = List<Piece> where 1 <= it.size <= 4
-
-fn spelled(pieces: Pieces) -> Text { pieces.map(piece => name_pieces[piece]).join("") }
-
-test "any made-up question that can be printed gets the same figures from --where" (
-  key: Pieces,
-  value: Pieces,
-  is_exact: Bool,
-) with scenarios {
-  set_time_limit(120s)
-
-  // The drawn value has the most files, so it's the one that's asked for, unless it's null.
-  level = "{spelled(key)}={spelled(value)}"
-  key_spelling = level.cut('=').0
-  with_dataset(
-    [("{level}/x", 1), ("{level}/y", 2), ("{key_spelling}=other/x", 4), ("z", 8)],
-    () => {
-      has_key = not dataset.read_key(key_spelling).is_empty()
-      command = if is_exact and has_key { shlex.join(["d", "--exact={key_spelling}"]) } else { "d" }
-      made_up = report_of(command).questions
-      expect made_up.size == Int(has_key)
-      for answer in made_up {
-        if printf.replace_control_chars(answer.question) != answer.question { continue }
-        expect run_command(command).stdout.contains("  Q1  {answer.question}  ")
-        result = run_command("{command} --json --where {shlex.quote(answer.question)}")
-        expect result.stderr == "" and json.decode<Report>(result.stdout).questions == made_up
-      }
-    },
-  )
-}
-
-test "a question is made up for every key, and the layouts show their average" with scenarios {
-  with_dataset([("a=1/b=1/x", 10), ("a=1/b=2/x", 30)], () => {
-    output = run_command("d").stdout
-    expect output.contains(
-      "  Q1  a=1           2   40 B       0\n  Q2  b=2           1   30 B       0\n"
-    )
-    expect output.contains(
-      "  today, unmerged           2      2             1.5            35 B  100.0%\n"
-    )
-  })
-}
-
-test "a mistake in a question says where it is" with scenarios {
-  with_dataset(untidy, () => {
-    expect run_command("d -w team=") == refusal(`--where "team=", column 6: expected a value`)
-    write_file("asked", "a=1\na=1 or a=2\n")
-    expect run_command("d -q asked") == refusal("asked, line 2, column 5: expected the word and")
-    write_file("asked", "# None yet\n")
-    expect run_command("d -q asked") == refusal("asked has no questions")
   })
 }
 
@@ -513,304 +322,6 @@ test "the dataset has to be a folder" with scenarios {
     expect run_command("x") == refusal(`"x": no such file or folder`)
     expect run_command("d/a") == refusal(`"d/a": it isn't a folder`)
   })
-}
-
-test "values that are called the same share a partition, and either finds both" with scenarios {
-  files: List<(Text, Size)> = [
-    ("season=2023/team=BOS/a.csv", 20),
-    ("season=2023/team=PHO/a.csv", 15),
-    ("season=2024/team=BOS/a.csv", 21),
-    ("season=2024/team=PHO/a.csv", 2),
-    ("season=2024/team=PHX/a.csv", 3),
-    ("season=2024/team=PHX/b.csv", 4),
-    ("season=2024/team=PHX/c.csv", 12),
-  ]
-  with_dataset(files, () => {
-    command = "d --same team=PHX,PHO -w team=PHX -w 'season=2024 and team=PHO'"
-    result = run_command("{command} {tiny_sizes}")
-    expect result.exit_code == 1
-    expect result.stdout == """
-      Layout: season/team
-        7 data files, 77 B, 4 partitions, 0 strays
-
-      Partitions, by most files (4)
-        season=2024/team=PHX  4 files  21 B
-        season=2023/team=BOS   1 file  20 B
-        season=2023/team=PHX   1 file  15 B
-        season=2024/team=BOS   1 file  21 B
-
-      Values spelled in several ways (1)
-        team  "PHX" in 3 files, "PHO" in 2 files
-
-      Questions
-            question                  files  bytes  unsure
-        Q1  team=PHX                      5   36 B       0
-        Q2  season=2024 and team=PHO      4   21 B       0
-
-      Layouts, with small files merged
-        layout           partitions  files  files/question  bytes/question    work
-        today, unmerged           4      7             4.5            28 B  100.0%
-        season/team               4      5             2.5            28 B   72.8%  proposed
-        season                    2      5             4.0            59 B  135.4%
-        team                      2      5             3.0            36 B   89.8%
-        (flat)                    1      5             5.0            77 B  172.8%
-
-      Proposed layout: season/team
-        7 files would become 5.
-        Q1  5 files, 36 B  ->  3 files, 36 B
-        Q2  4 files, 21 B  ->  2 files, 21 B
-
-      Merge groups, by most files (1)
-        season=2024/team=PHX: 3 files, 9 B
-        To see each group's files, add --all.
-
-      """
-  })
-}
-
-test "the steps give values that are called the same their commonest spelling" with scenarios {
-  files: List<(Text, Size)> = [
-    ("team=BKN/game=1/a.csv", 20),
-    ("team=BRK/game=2/a.csv", 21),
-    ("team=BRK/game=3/b.csv", 22),
-    ("team=PHO/game=1/a.csv", 2),
-    ("team=PHX/game=2/a.csv", 3),
-    ("team=PHX/game=3/a.csv", 4),
-  ]
-  with_dataset(files, () => {
-    command = "d --same team=PHO,PHX --same team=BKN,BRK -w team=PHX --keep team --steps"
-    stderr = warning("team", `"BRK", "BKN"`) + warning("team", `"PHX", "PHO"`)
-    expect run_command("{command} {tiny_sizes}") == warned(stderr, """
-      12 steps to team
-        merge into team=PHX/merged-1.csv
-          team=PHO/game=1/a.csv, adding game=1
-          team=PHX/game=2/a.csv, adding game=2
-          team=PHX/game=3/a.csv, adding game=3
-        move to team=BRK/a.csv
-          team=BKN/game=1/a.csv, adding game=1
-        move to team=BRK/a-2.csv
-          team=BRK/game=2/a.csv, adding game=2
-        move to team=BRK/b.csv
-          team=BRK/game=3/b.csv, adding game=3
-        remove team=PHX/game=3
-        remove team=PHX/game=2
-        remove team=PHO/game=1
-        remove team=PHO
-        remove team=BRK/game=3
-        remove team=BRK/game=2
-        remove team=BKN/game=1
-        remove team=BKN
-      """)
-  })
-}
-
-test "lists that share a value join up, and columns get the commonest spelling" with scenarios {
-  files: List<(Text, Size)> = [
-    ("season=2024/team=BOS/a.csv", 1),
-    ("season=2024/team=PHX/a.csv", 2),
-    ("season=2024/team=PHX/b.csv", 3),
-    ("season=2024/team=SUN/a.csv", 4),
-    ("season=2024/team=pho/a.csv", 5),
-  ]
-  with_dataset(files, () => {
-    command =
-      "d --same Team=SUN,PHO --same team=phx,pho -w season=2024 --keep season --steps --json"
-    expected = [
-      `{"layout":["season"],"steps":[`,
-      `{"action":"merge","path":"season=2024/merged-1.csv","sources":[`,
-      `{"path":"season=2024/team=BOS/a.csv","columns":{"team":"BOS"}},`,
-      `{"path":"season=2024/team=PHX/a.csv","columns":{"team":"PHX"}},`,
-      `{"path":"season=2024/team=PHX/b.csv","columns":{"team":"PHX"}},`,
-      `{"path":"season=2024/team=SUN/a.csv","columns":{"team":"PHX"}},`,
-      `{"path":"season=2024/team=pho/a.csv","columns":{"team":"PHX"}}]},`,
-      `{"action":"remove","path":"season=2024/team=pho","sources":[]},`,
-      `{"action":"remove","path":"season=2024/team=SUN","sources":[]},`,
-      `{"action":"remove","path":"season=2024/team=PHX","sources":[]},`,
-      `{"action":"remove","path":"season=2024/team=BOS","sources":[]}]}`,
-    ]
-    stderr = warning("team", `"PHX", "SUN", "pho"`)
-    expect run_command("{command} {tiny_sizes}") == warned(stderr, expected.join(""))
-  })
-}
-
-test "--same applies to its own key alone" with scenarios {
-  files: List<(Text, Size)> = [
-    ("team=BOS/rival=PHO/a.csv", 1),
-    ("team=BOS/rival=PHX/a.csv", 2),
-    ("team=PHO/rival=BOS/a.csv", 3),
-    ("team=PHX/rival=BOS/a.csv", 4),
-    ("team=PHX/rival=LAL/a.csv", 5),
-  ]
-  with_dataset(files, () => {
-    command = "d --same team=PHX,PHO -w team=PHX --keep team,rival --steps"
-    expect run_command("{command} {tiny_sizes}") == warned(warning("team", `"PHX", "PHO"`), """
-      3 steps to team/rival
-        merge into team=PHX/rival=BOS/merged-1.csv
-          team=PHO/rival=BOS/a.csv
-          team=PHX/rival=BOS/a.csv
-        remove team=PHO/rival=BOS
-        remove team=PHO
-      """)
-  })
-}
-
-test "a value that no folder has can be called the same, and asked for" with scenarios {
-  files: List<(Text, Size)> = [
-    ("team=BOS/a.csv", 20),
-    ("team=PHX/a.csv", 15),
-    ("team=PHX/b.csv", 16),
-  ]
-  with_dataset(files, () => {
-    command =
-      "d --same 'team=PHX,PHO,Phoenix%2C AZ' -w \"team='phoenix, az'\" -w 'team not in (PHO)'"
-    expect run_command("{command} {tiny_sizes}") == printed("""
-      Layout: team
-        3 data files, 51 B, 2 partitions, 0 strays
-        No inconsistencies found.
-
-      Partitions, by most files (2)
-        team=PHX  2 files  31 B
-        team=BOS   1 file  20 B
-
-      Questions
-            question            files  bytes  unsure
-        Q1  team='phoenix, az'      2   31 B       0
-        Q2  team not in (PHO)       1   20 B       0
-
-      Layouts, with small files merged
-        layout           partitions  files  files/question  bytes/question    work
-        today, unmerged           2      3             1.5            25 B  100.0%
-        team                      2      3             1.5            25 B  100.0%  proposed
-        (flat)                    1      3             3.0            51 B  200.0%
-
-      Proposed layout: team
-        3 files would become 3.
-        Q1  2 files, 31 B  ->  2 files, 31 B
-        Q2  1 file, 20 B   ->  1 file, 20 B
-      """)
-  })
-}
-
-test "--same covers only the very spellings of an exact key" with scenarios {
-  files: List<(Text, Size)> = [
-    ("team=PHO/a.csv", 1),
-    ("team=PHX/a.csv", 2),
-    ("team=PHX/b.csv", 3),
-    ("team=pho/a.csv", 4),
-  ]
-  with_dataset(files, () => {
-    command = "d --same team=PHX,PHO --exact team -w team=PHX --keep team --steps"
-    expect run_command("{command} {tiny_sizes}") == warned(warning("team", `"PHX", "PHO"`), """
-      2 steps to team
-        merge into team=PHX/merged-1.csv
-          team=PHO/a.csv
-          team=PHX/a.csv
-          team=PHX/b.csv
-        remove team=PHO
-      """)
-  })
-}
-
-test "--same needs a key and two values, none of them unknown" with scenarios {
-  with_dataset([("team=PHO/a.csv", 2), ("team=PHX/a.csv", 3)], () => {
-    for list in [
-      "", "team", "PHX,PHO", "=PHX,PHO", "%20=PHX,PHO", "team=", "team=PHX", "team=a%2Cb",
-    ] {
-      expect run_command("d --same '{list}'")
-        == refusal("--same \"{list}\" needs a key and two or more values, as in team=PHX,PHO")
-    }
-
-    exact = each("", "--exact team")
-    for list in [
-      "PHX,NULL", "PHX,", ",PHX,PHO", "PHX, ", "%4Eull,PHX", "PHX,__HIVE_DEFAULT_PARTITION__",
-    ] {
-      expect run_command("d --same 'team={list}' -w team=PHX {exact}")
-        == refusal("--same \"team={list}\" has a value that's empty or null")
-    }
-
-    expect run_command("d --same team=PHX,{each("PHX", "phx")}") == run_command("d")
-  })
-}
-
-test "--same needs a key that some folder has" with scenarios {
-  with_dataset([("team=PHO/a.csv", 2), ("team=PHX/a.csv", 3)], () => {
-    lists = each(
-      "--same club=PHX,PHO",
-      "--same club=a,A",
-      "--same Club=a,b --same side=a,b",
-      "--same side=a,b --same Club=a,b",
-    )
-    expect run_command("d {lists} -w team=PHX") == refusal("--same: no folder has the key club")
-  })
-}
-
-test "--same reads its key and values as a folder's are read" with scenarios {
-  (list, first, second) = each(
-    ("game=07,final", "game=7.0", "Game=FINAL"),
-    ("-diff=1,-1", "-diff=1", "-diff=-1"),
-    ("a%3Db=c=d, e", "a%3db=c%3Dd", "a%3db=e"),
-    ("FG%=50%,one%20half", "FG%=50%25", "FG%=one_half"),
-  )
-  with_dataset([("{first}/x", 1), ("{second}/x", 2)], () => {
-    expect report_of("d").partitions.size == 2
-    expect report_of("d --same '{list}'").partitions.size == 1
-  })
-}
-
-test "a range opens a file if any of its codes is in it" with scenarios {
-  with_dataset([("team=BOS/x", 1), ("team=PHO/x", 2), ("team=SUN/x", 4), ("team=UTA/x", 8)], () => {
-    (question, files, bytes, unsure_files) = each(
-      ("team > R", 3, 14, 2),
-      ("team < R", 3, 7, 2),
-      ("team > T", 1, 8, 0),
-      ("team <= PHO", 3, 7, 0),
-      ("team < SUN", 1, 1, 0),
-    )
-    result = report_of("d --same team={each("PHO,SUN", "SUN,PHO")} -w '{question}'")
-    expect result.questions[0].cost == questions.Cost { files, bytes, unsure_files }
-  })
-}
-
-// Gives the folders a file each, of 1, 2, 4 … bytes, so that a cost's bytes say which were opened.
-fn expect_cost(folders: [Text], options: Str, expected: questions.Cost) {
-  with_dataset(List.filled_by(folders.size, at => ("{folders[at]}/a.csv", 1 << at)), () => {
-    result = report_of("d {options}")
-    expect result.partitions.size == folders.size and result.questions[0].cost == expected
-  })
-}
-
-test "a range opens a dotted date among dashed ones, and keeps them apart" with scenarios {
-  dates: List<Text> = ["date=2023.12.31", "date=2024.01.05", "date=2024-01-06", "date=2024-02-01"]
-  (question, files, bytes, unsure_files) =
-    each(("date between 2024-01-01 and 2024-01-31", 2, 6, 1), ("date = 2024-01-05", 0, 0, 0))
-  expect_cost(dates, "-w '{question}'", questions.Cost { files, bytes, unsure_files })
-}
-
-test "a range opens dotted dates that aren't padded" with scenarios {
-  expect_cost(
-    List.filled_by(12, at => "date=2024.{at + 1}.5"),
-    "-w 'date between 2024.9.1 and 2024.12.31'",
-    questions.Cost { files: 4, bytes: 0b1111_0000_0000, unsure_files: 4 },
-  )
-}
-
-test "a range opens weeks that aren't padded" with scenarios {
-  expect_cost(
-    List.filled_by(12, at => "week=2024W{at + 1}"),
-    "-w 'week <= 2024W10'",
-    questions.Cost { files: 10, bytes: 0b0011_1111_1111, unsure_files: 8 },
-  )
-}
-
-test "a range takes 2024.10 for a month or a number if its key is exact, and else for a number"
-    with scenarios {
-  (months, options, files, bytes, unsure_files) = each(
-    ("1 9 10 11", "--exact month -w 'month >= 2024.9'", 3, 14, 2),
-    ("1 9 10 11", "--exact month -w 'month <= 2024.1'", 2, 5, 1),
-    ("9 10 11", "-w 'month >= 2024.9'", 1, 1, 0),
-  )
-  folders = months.words().map(month => "month=2024.{month}")
-  expect_cost(folders, options, questions.Cost { files, bytes, unsure_files })
 }
 
 fn where_options(all_asked: [model.Asked]) -> Text {
