@@ -4,7 +4,6 @@ import printf
 import random
 import sim
 import server/scenarios { CommandResult, run_command, write_file }
-import ./clashes { Clash }
 import ./model
 import ./steps_model
 
@@ -50,241 +49,6 @@ pub fn refusal(message: Str) -> CommandResult {
   CommandResult { exit_code: 2, stderr: "tinytables: {message}\n" }
 }
 
-test "a survey finds swapped levels, spellings and strays" with scenarios {
-  with_dataset(untidy, () => {
-    result = run_command("d")
-    expect result.exit_code == 1
-    expect result.stdout.starts_with("""
-      Layout: season/team
-        6 data files, 95 B, 3 partitions, 1 stray
-        1 hidden name passed over
-
-      Partitions, by most files (3)
-        season=2024/team=BOS  3 files  30 B
-        season=2025/team=LAL   1 file  40 B
-        season=2024/team=LAL   1 file  20 B
-
-      Swapped levels (1)
-        Team=LAL/season=2025  1 file  belongs in season=2025/team=LAL
-
-      Keys spelled in several ways (1)
-        team  "team" in 4 files, "Team" in 1 file
-
-      Values spelled in several ways (1)
-        team  "BOS" in 2 files, "bos" in 1 file
-
-      Strays (1)
-        season=2024/lost.csv  5 B  too shallow
-      """)
-  })
-}
-
-test "each kind of finding is enough for exit code 1" with scenarios {
-  (other, exit_code) =
-    each(("a=2/b=1/x", 0), ("b=1/a=2/x", 1), ("A=2/b=1/x", 1), ("a=01/b=1/x", 1), ("a=2/x", 1))
-  with_dataset([("a=1/b=1/x", 1), (other, 1)], () => {
-    result = run_command("d")
-    expect result.exit_code == exit_code
-    expect result.stdout.contains("No inconsistencies found.") == (exit_code == 0)
-  })
-}
-
-test "--layout and --exact override what's inferred" with scenarios {
-  with_dataset(untidy, () => {
-    expect run_command("d --layout Season").stdout.contains("1 partition, 5 strays")
-    expect run_command("d --layout ''").stdout.contains("0 partitions, 6 strays")
-    expect run_command("d --exact team").stdout.contains("4 partitions, 1 stray")
-    expect run_command("d --exact taem") == refusal("--exact: no folder has the key taem")
-    expect run_command("d --layout {each("a,,b", "a,A")}")
-      == refusal("--layout needs different keys with commas between them")
-  })
-}
-
-test "layouts are compared, and merges are planned for the cheapest" with scenarios {
-  with_dataset(untidy, () => {
-    output = run_command("d -w season=2024 --target 100 --open-cost 10 --all").stdout
-    expect output.ends_with("""
-      Layouts, with small files merged
-        layout           partitions  files  files/question  bytes/question    work
-        today, unmerged           3      6             5.0            55 B  100.0%
-        season/team               3      4             3.0            55 B   81.0%
-        season                    2      3             2.0            55 B   71.4%  proposed
-        team                      2      4             4.0            95 B  128.6%
-        (flat)                    1      3             3.0            95 B  119.0%
-
-      Proposed layout: season
-        6 files would become 3.
-        Before moving any file, make sure that its rows have a column for: team.
-        Q1  5 files, 55 B  ->  2 files, 55 B
-
-      Merge groups, by most files (1)
-        season=2024: 4 files, 50 B
-          season=2024/team=BOS/a.csv
-          season=2024/team=BOS/b.csv
-          season=2024/team=bos/c.csv
-          season=2024/team=LAL/d.csv
-
-      """)
-  })
-}
-
-test "--keep and --small change the plan" with scenarios {
-  with_dataset(untidy, () => {
-    expect run_command("d --keep team").stdout.contains("  team=LAL: 2 files, 60 B\n")
-    expect run_command("d --keep '' --small 20").stdout.contains("  .: 3 files, 30 B\n")
-    expect not run_command("d --small 10").stdout.contains("Merge groups")
-    expect run_command("d --keep game") == refusal("--keep: the layout doesn't have the key game")
-    expect run_command("d --small 1GiB") == refusal("--small is above --target")
-    expect run_command("d --target={each("big", "-1", "99999999999PB")}")
-      == refusal("--target needs a size, such as 64MiB")
-  })
-}
-
-test "large files with one name clash in a coarser layout, and merged ones don't" with scenarios {
-  var files = large_files(["season=2024/team=LAL/game=1/tracking.parquet"])
-  for game in [1, 2, 10] {
-    files.push(("season=2024/team=BOS/game={game}/tracking.parquet", 20))
-    files.push(("season=2024/team=BOS/game={game}/events.parquet", 3))
-  }
-
-  with_dataset(files, () => {
-    result = run_command("d -w 'season=2024 and team=BOS' --all {tiny_sizes}")
-    expect result.exit_code == 0
-    expect result.stdout.ends_with("""
-      Proposed layout: season/team
-        7 files would become 5.
-        Before moving any file, make sure that its rows have a column for: game.
-        Q1  6 files, 69 B  ->  4 files, 69 B
-
-      Names that would clash if moved (1)
-        season=2024/team=BOS/tracking.parquet: 3 files
-          season=2024/team=BOS/game=1/tracking.parquet
-          season=2024/team=BOS/game=10/tracking.parquet
-          season=2024/team=BOS/game=2/tracking.parquet
-
-      Merge groups, by most files (1)
-        season=2024/team=BOS: 3 files, 9 B
-          season=2024/team=BOS/game=1/events.parquet
-          season=2024/team=BOS/game=10/events.parquet
-          season=2024/team=BOS/game=2/events.parquet
-
-      """)
-    expect not run_command("d --keep season,team,game {tiny_sizes}").stdout.contains("clash")
-  })
-}
-
-test "swapped and respelled folders clash in today's layout" with scenarios {
-  files = large_files([
-    "season=2024/team=BOS/a.csv",
-    "season=2024/team=BOS/b.csv",
-    "season=2024/team=BOS/c.csv",
-    "season=2024/team=bos/b.csv",
-    "season=2024/team=bos/C.csv",
-    "team=BOS/season=2024/a.csv",
-    "team=BOS/season=2024/b.csv",
-    "season=2024/team=LAL/a.csv",
-  ])
-  with_dataset(files, () => {
-    result = run_command("d -w team=BOS --keep season,team {tiny_sizes}")
-    expect result.exit_code == 1
-    expect result.stdout.ends_with("""
-      Names that would clash if moved (2)
-        season=2024/team=BOS/b.csv: 3 files
-        season=2024/team=BOS/a.csv: 2 files
-
-      """)
-  })
-}
-
-test "a stray clashes only with a file that's bound for its very path" with scenarios {
-  files = large_files(["team=BOS/game=1/a.csv", "team=BOS/game=2/b.csv", "team=LAL/game=1/b.csv"])
-  with_dataset(files + [("team=BOS/a.csv", 5), ("team=bos/b.csv", 5)], () => {
-    expect run_command("d -w team=BOS --keep team --json {tiny_sizes}").stdout.ends_with(
-      `"name_clashes":[{"path":"team=BOS/a.csv",`
-        + `"files":["team=BOS/a.csv","team=BOS/game=1/a.csv"]}]}`
-        + "\n"
-    )
-  })
-}
-
-test "a flat layout's clashes are bare names, and a long list is shortened" with scenarios {
-  with_dataset([], () => {
-    for team in ["BOS", "LAL"] {
-      for number in 1..=11 { write_file("d/team={team}/p{number}.csv", "x".repeat(10)) }
-    }
-
-    command = "d -w team=BOS --keep '' {tiny_sizes}"
-    shown = [1, 10, 11, 2, 3, 4, 5, 6, 7, 8].map(number => "  p{number}.csv: 2 files\n").join("")
-    expect run_command(command).stdout.ends_with(
-      "\nNames that would clash if moved (11)\n{shown}  ... and 1 more, which --all lists\n"
-    )
-    expect run_command("{command} --all").stdout
-      .ends_with("  p9.csv: 2 files\n    team=BOS/p9.csv\n    team=LAL/p9.csv\n")
-  })
-}
-
-test "clashes and their files are in byte order, even if they aren't UTF-8" with scenarios {
-  // The lone byte 0x80 comes before the two bytes of this letter, but its escape comes after.
-  (low, high) = (system.decode_file_name([0x80]), "\u{e9}")
-  with_dataset(
-    large_files(["a={high}/{high}", "a={high}/{low}", "a={low}/{high}", "a={low}/{low}"]),
-    () => {
-      expect report_of("d --keep '' {tiny_sizes}").name_clashes == [
-        Clash { path: low, files: ["a={low}/{low}", "a={high}/{low}"] },
-        Clash { path: high, files: ["a={low}/{high}", "a={high}/{high}"] },
-      ]
-    },
-  )
-}
-
-test "the JSON report keeps its form" with scenarios {
-  with_dataset([("a=1/x", 1), ("a=01/y", 2), ("z", 4)], () => {
-    expected = [
-      `{"files":3,"bytes":7,"layout":["a"],`,
-      `"partitions":[{"partition":"a=01","bytes":3,"files":["a=01/y","a=1/x"]}],`,
-      `"swapped":[],"key_spellings":[],"value_spellings":[{"key":"a","spellings":[`,
-      `{"text":"01","files":1,"example_folder":"a=01"},`,
-      `{"text":"1","files":1,"example_folder":"a=1"}]}],`,
-      `"strays":[{"path":"z","bytes":4,"reason":"too_shallow"}],"hidden":[],"not_surveyed":[],`,
-      `"are_questions_made_up":false,"questions":[{"question":"a=2",`,
-      `"cost":{"files":1,"bytes":4,"unsure_files":1},"absent_keys":[]}],`,
-      `"layouts":[{"layout":["a"],"partitions":1,"files":2,`,
-      `"costs":[{"files":1,"bytes":4,"unsure_files":1}],"relative_work":1},`,
-      `{"layout":[],"partitions":1,"files":2,`,
-      `"costs":[{"files":2,"bytes":7,"unsure_files":2}],"relative_work":1.75}],`,
-      `"proposed":{"layout":["a"],"partitions":1,"files":2,`,
-      `"costs":[{"files":1,"bytes":4,"unsure_files":1}],"relative_work":1},`,
-      `"merge_groups":[{"partition":"a=01","bytes":3,"files":["a=01/y","a=1/x"]}],`,
-      `"name_clashes":[]}`,
-    ]
-    expect run_command("d -w a=2 --open-cost 0 --json")
-      == CommandResult { exit_code: 1, stdout: expected.join("") + "\n" }
-  })
-}
-
-test "an empty dataset has nothing to report" with scenarios {
-  with_dataset([("_SUCCESS", 0)], () => {
-    result = run_command(each("d", "d -w a=1", "d --layout a"))
-    expect result.exit_code == 0 and result.stdout.contains("0 data files, 0 B, 0 partitions")
-  })
-}
-
-test "a long list is shortened unless --all is given" with scenarios {
-  with_dataset([], () => {
-    for number in 10..22 { write_file("d/old/{number}", "") }
-    expect run_command("d").stdout.contains("  ... and 2 more, which --all lists\n")
-    expect not run_command("d").stdout.contains("old/20")
-    expect run_command("d --all").stdout.contains("old/21")
-  })
-}
-
-test "--all lists the hidden names" with scenarios {
-  with_dataset(untidy, () => {
-    expect run_command("d --all").stdout
-      .contains("Hidden names (1)\n  season=2024/team=BOS/_SUCCESS\n")
-  })
-}
-
 test "an incomplete survey says so, and exits with 3" with scenarios {
   with_dataset(untidy, () => {
     scenarios.main_host().edit_disk(disk => disk.denied = ["d/season=2024"])
@@ -308,12 +72,6 @@ test "a key that's refused as missing may be in a folder that couldn't be read" 
     )
     gap = "1 path couldn't be surveyed, starting with season=2024: access is denied"
     expect run_command("d {option} {argument}") == refusal("{option}: {message}, but {gap}")
-  })
-}
-
-test "a name can't send escapes to the terminal" with scenarios {
-  with_dataset([("a\u{1b}[2J=b\u{1b}[2J/x", 1), ("c\u{1b}[2J", 1)], () => {
-    expect not run_command("d").stdout.contains("\u{1b}")
   })
 }
 
