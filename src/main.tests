@@ -1,6 +1,5 @@
 // Runs the real main on a simulated machine. The tests in end_to_end/ share these helpers, and each
 // of its files has one subject.
-import sim
 import server/scenarios { CommandResult, run_command, write_file }
 
 // Runs a test's commands on a machine that has files of these sizes in the folder d.
@@ -11,6 +10,10 @@ pub fn with_dataset(files: [(Text, Size)], scene: fn()) {
   })
 }
 
+// With these, a file of 10 bytes or more is too large to merge.
+pub const tiny_sizes = "--target 40 --open-cost 10"
+
+// These are too large to merge under `tiny_sizes`.
 pub fn large_files(paths: [Str]) -> List<(Text, Size)> { paths.map(path => (copy path, 20)) }
 
 pub const untidy: List<(Text, Size)> = [
@@ -22,9 +25,6 @@ pub const untidy: List<(Text, Size)> = [
   ("season=2024/lost.csv", 5),
   ("Team=LAL/season=2025/e.csv", 40),
 ]
-
-// With these, a file of 10 bytes or more is too large to merge.
-pub const tiny_sizes = "--target 40 --open-cost 10"
 
 pub fn report_of(command: Str) -> Report {
   json.decode<Report>(run_command("{command} --json").stdout)

@@ -1,6 +1,6 @@
-fn filters_of(text: Str) -> List<Filter> { parse(text, Reader {}).filters }
+import ./samples { value }
 
-fn value(spelling: Str) -> Value { values.read(spelling) else panic("a null marker") }
+fn filters_of(text: Str) -> List<Filter> { parse(text, Reader {}).filters }
 
 test "every kind of filter is read" {
   expect filters_of("a=1 AND b != x and c<2 and D in (y, z) and e not in(3)") == [

@@ -1,6 +1,4 @@
-import ./samples
-
-fn value(spelling: Str) -> Value { values.read(spelling) else panic("a null marker") }
+import ./samples { value }
 
 fn ask(filters: [Filter]) -> Question { Question { text: "", filters } }
 

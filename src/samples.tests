@@ -1,7 +1,10 @@
-// Helpers that build datasets for tests.
+// Helpers that build values and datasets for tests.
 import ./dataset { DataFile, File, Reader }
 import ./listing { Listing }
 import ./trees
+import ./values { Value }
+
+pub fn value(spelling: Str) -> Value { values.read(spelling) else panic("a null marker") }
 
 pub fn file(path: Str, size: Size = 1) -> File {
   (before, after) = path.cut_last('/')

@@ -1,5 +1,5 @@
-// What the ticket says of the steps, worked out slowly from the report. Nothing here calls the
-// program's code.
+// What README.md and NOTES.md say of the steps, worked out slowly from the report. Nothing here
+// calls the program's code.
 import ./model { Known }
 import ./rehearsals { Action, Source, Step }
 import ./report { Report }

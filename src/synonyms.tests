@@ -1,4 +1,4 @@
-fn value(spelling: Str) -> Value { values.read(spelling) else panic("a null marker") }
+import ./samples { value }
 
 // Reads lists such as "a,b c,d".
 fn joining(lists: Str) -> Synonyms {

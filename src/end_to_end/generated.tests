@@ -3,11 +3,11 @@ import json
 import printf
 import random
 import server/scenarios { run_command, write_file }
-import ../dataset
 import ../main { report_of, warning, with_dataset }
 import ../model
 import ../questions
 import ../report { Report }
+import ../samples
 import ../steps { Steps }
 import ../steps_model
 
@@ -18,26 +18,30 @@ pub fn with_generated(files: [model.Known], scene: fn()) {
   })
 }
 
-fn where_options(all_asked: [model.Asked]) -> Text {
-  all_asked.map(asked => " -w '{asked.map(filter => filter.text).join(" and ")}'").join("")
-}
-
 fn same_option(list: model.Same) -> Text { " --same {list.key}={list.spellings}" }
+
+// Returns the options that give the questions and say how values are read. `keys` are those that
+// some folder has, since --exact and --same refuse any other.
+fn question_options(keys: [Text], setup: model.Setup, all_asked: [model.Asked]) -> Text {
+  var options = ""
+  for asked in all_asked {
+    options.add(" -w '{asked.map(filter => filter.text).join(" and ")}'")
+  }
+
+  if setup.is_team_exact and keys.has("team") { options.add(" --exact team") }
+  for list in setup.same {
+    if keys.has(list.key) { options.add(same_option(list)) }
+  }
+
+  options
+}
 
 // Returns the command that surveys a generated dataset.
 fn command_for(files: [model.Known], setup: model.Setup, all_asked: [model.Asked]) -> Text {
   var command = "d --small {model.small} --target {model.target} --open-cost {model.open_cost}"
-  command.add(where_options(all_asked))
   if setup.is_layout_given { command.add(" --layout {setup.layout().join(",")}") }
-  if setup.is_team_exact and files.any(file => file.keys().has("team")) {
-    command.add(" --exact team")
-  }
 
-  for list in setup.same {
-    if files.any(file => file.keys().has(list.key)) { command.add(same_option(list)) }
-  }
-
-  command
+  command + question_options(files.flat_map(file => file.keys()), setup, all_asked)
 }
 
 test "the report agrees with a model of the spec" (
@@ -140,14 +144,8 @@ fn costs_after(
     write_file("after/{path}", "x".repeat(held.sum(file => file.size)))
   }
 
-  var command = "after{where_options(all_asked)}"
-  folders = rows.map((path, _) => copy dataset.folder_and_name(path).0).join("/")
-  if setup.is_team_exact and folders.contains("team=") { command.add(" --exact team") }
-  for list in setup.same {
-    if folders.contains("{list.key}=") { command.add(same_option(list)) }
-  }
-
-  report_of(command).questions.map(answer => answer.cost)
+  keys = rows.keys().flat_map(path => samples.file(path).folder.keys())
+  report_of("after{question_options(keys, setup, all_asked)}").questions.map(answer => answer.cost)
 }
 
 test "the steps agree with a model, can be carried out, and leave what the report promised" (
