@@ -32,6 +32,10 @@ pub fn report_of(command: Str) -> Report {
 
 pub fn printed(lines: Str) -> CommandResult { CommandResult { exit_code: 0, stdout: "{lines}\n" } }
 
+pub fn inconsistent(lines: Str) -> CommandResult {
+  CommandResult { ..printed(lines), exit_code: 1 }
+}
+
 // The spellings are given as they're shown, in quotes and with commas between them.
 pub fn warning(key: Str, spellings: Str) -> Text {
   "tinytables: the steps treat these spellings of {key} as one value: {spellings}\n"

@@ -4,7 +4,7 @@ import printf
 import shlex
 import server/scenarios { run_command }
 import ../dataset
-import ../main { report_of, with_dataset }
+import ../main { printed, report_of, tiny_sizes, with_dataset }
 import ../report { Report }
 
 test "with no questions, a middling value of each key is asked for" with scenarios {
@@ -34,6 +34,74 @@ test "a question is made up for every key, and the layouts show their average" w
     expect output.contains(
       "  today, unmerged           2      2             1.5            35 B  100.0%\n"
     )
+  })
+}
+
+test "with no questions, the report proposes a layout and the steps lead to the same one"
+    with scenarios {
+  files: List<(Text, Size)> = [
+    ("team=BOS/game=1/a.csv", 1),
+    ("team=BOS/game=2/a.csv", 2),
+    ("team=BOS/game=3/a.csv", 3),
+    ("team=LAL/game=1/a.csv", 4),
+    ("team=LAL/game=2/a.csv", 5),
+    ("team=LAL/game=3/a.csv", 6),
+  ]
+  with_dataset(files, () => {
+    expect run_command("d {tiny_sizes}") == printed("""
+      Layout: team/game
+        6 data files, 21 B, 6 partitions, 0 strays
+        No inconsistencies found.
+
+      Partitions, by most files (6)
+        team=BOS/game=1  1 file  1 B
+        team=BOS/game=2  1 file  2 B
+        team=BOS/game=3  1 file  3 B
+        team=LAL/game=1  1 file  4 B
+        team=LAL/game=2  1 file  5 B
+        team=LAL/game=3  1 file  6 B
+
+      Questions (made up: give your own with --where)
+            question  files  bytes  unsure
+        Q1  team=LAL      3   15 B       0
+        Q2  game=2        2    7 B       0
+
+      Layouts, with small files merged
+        layout           partitions  files  files/question  bytes/question    work
+        today, unmerged           6      6             2.5            11 B  100.0%
+        team/game                 6      6             2.5            11 B  100.0%
+        team                      2      2             1.5            18 B   91.7%
+        game                      3      3             2.0            14 B   94.4%
+        (flat)                    1      1             1.0            21 B   86.1%  proposed
+
+      Proposed layout: (flat)
+        6 files would become 1.
+        Before moving any file, make sure that its rows have a column for: team, game.
+        Q1  3 files, 15 B  ->  1 file, 21 B
+        Q2  2 files, 7 B   ->  1 file, 21 B
+
+      Merge groups, by most files (1)
+        .: 6 files, 21 B
+        To see each group's files, add --all.
+      """)
+    expect run_command("d --steps {tiny_sizes}") == printed("""
+      9 steps to (flat)
+        merge into merged-1.csv
+          team=BOS/game=1/a.csv, adding team=BOS, game=1
+          team=BOS/game=2/a.csv, adding team=BOS, game=2
+          team=BOS/game=3/a.csv, adding team=BOS, game=3
+          team=LAL/game=1/a.csv, adding team=LAL, game=1
+          team=LAL/game=2/a.csv, adding team=LAL, game=2
+          team=LAL/game=3/a.csv, adding team=LAL, game=3
+        remove team=LAL/game=3
+        remove team=LAL/game=2
+        remove team=LAL/game=1
+        remove team=LAL
+        remove team=BOS/game=3
+        remove team=BOS/game=2
+        remove team=BOS/game=1
+        remove team=BOS
+      """)
   })
 }
 

@@ -1,6 +1,6 @@
 // Ranges over values whose order is in doubt.
-import server/scenarios
-import ../main { report_of, with_dataset }
+import server/scenarios { run_command }
+import ../main { inconsistent, report_of, tiny_sizes, with_dataset }
 import ../questions { Cost }
 
 // Gives the folders a file each, of 1, 2, 4 … bytes, so that a cost's bytes say which were opened.
@@ -22,6 +22,53 @@ test "a range opens a file if any of its codes is in it" with scenarios {
     )
     result = report_of("d --same team={each("PHO,SUN", "SUN,PHO")} -w '{question}'")
     expect result.questions[0].cost == Cost { files, bytes, unsure_files }
+  })
+}
+
+test "the report shows which files a range over codes is unsure of" with scenarios {
+  files: List<(Text, Size)> = [
+    ("team=BOS/a.csv", 1),
+    ("team=PHO/a.csv", 2),
+    ("team=SUN/a.csv", 4),
+    ("team=UTA/a.csv", 8),
+  ]
+  with_dataset(files, () => {
+    command = "d --same team=PHO,SUN -w 'team > R' -w 'team <= PHO' -w 'team < SUN'"
+    expect run_command("{command} {tiny_sizes}") == inconsistent("""
+      Layout: team
+        4 data files, 15 B, 3 partitions, 0 strays
+
+      Partitions, by most files (3)
+        team=PHO  2 files  6 B
+        team=BOS   1 file  1 B
+        team=UTA   1 file  8 B
+
+      Values spelled in several ways (1)
+        team  "PHO" in 1 file, "SUN" in 1 file
+
+      Questions
+            question     files  bytes  unsure
+        Q1  team > R         3   14 B       2
+        Q2  team <= PHO      3    7 B       0
+        Q3  team < SUN       1    1 B       0
+        An unsure file is opened because its path doesn't say whether it's wanted.
+
+      Layouts, with small files merged
+        layout           partitions  files  files/question  bytes/question    work
+        today, unmerged           3      4             2.3             7 B  100.0%
+        team                      3      3             1.7             7 B   78.3%  proposed
+        (flat)                    1      1             1.0            15 B   81.5%
+
+      Proposed layout: team
+        4 files would become 3.
+        Q1  3 files, 14 B  ->  2 files, 14 B
+        Q2  3 files, 7 B   ->  2 files, 7 B
+        Q3  1 file, 1 B    ->  1 file, 1 B
+
+      Merge groups, by most files (1)
+        team=PHO: 2 files, 6 B
+        To see each group's files, add --all.
+      """)
   })
 }
 

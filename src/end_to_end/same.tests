@@ -1,6 +1,8 @@
 // Values that --same calls equal. Ranges over them are in ranges.tests.
 import server/scenarios { run_command }
-import ../main { printed, refusal, report_of, tiny_sizes, warned, warning, with_dataset }
+import ../main {
+  inconsistent, printed, refusal, report_of, tiny_sizes, warned, warning, with_dataset,
+}
 
 test "values that are called the same share a partition, and either finds both" with scenarios {
   files: List<(Text, Size)> = [
@@ -137,6 +139,56 @@ test "--same applies to its own key alone" with scenarios {
           team=PHX/rival=BOS/a.csv
         remove team=PHO/rival=BOS
         remove team=PHO
+      """)
+  })
+}
+
+test "with lists for two keys, neither key gets the other's" with scenarios {
+  files: List<(Text, Size)> = [
+    ("team=PHO/rival=BKN/a.csv", 1),
+    ("team=PHX/rival=NJN/a.csv", 2),
+    ("team=BKN/rival=PHO/a.csv", 4),
+    ("team=NJN/rival=PHX/a.csv", 8),
+  ]
+  with_dataset(files, () => {
+    command = "d --same team=PHX,PHO --same rival=BKN,NJN"
+      + " -w rival=PHX -w team=NJN -w 'team=PHO and rival=NJN'"
+    expect run_command("{command} {tiny_sizes}") == inconsistent("""
+      Layout: team/rival
+        4 data files, 15 B, 3 partitions, 0 strays
+
+      Partitions, by most files (3)
+        team=PHO/rival=BKN  2 files  3 B
+        team=BKN/rival=PHO   1 file  4 B
+        team=NJN/rival=PHX   1 file  8 B
+
+      Values spelled in several ways (2)
+        team   "PHO" in 1 file, "PHX" in 1 file
+        rival  "BKN" in 1 file, "NJN" in 1 file
+
+      Questions
+            question                files  bytes  unsure
+        Q1  rival=PHX                   1    8 B       0
+        Q2  team=NJN                    1    8 B       0
+        Q3  team=PHO and rival=NJN      2    3 B       0
+
+      Layouts, with small files merged
+        layout           partitions  files  files/question  bytes/question    work
+        today, unmerged           3      4             1.3             6 B  100.0%
+        team/rival                3      3             1.0             6 B   83.1%  proposed
+        team                      3      3             1.7             8 B  128.8%
+        rival                     3      3             1.7             8 B  128.8%
+        (flat)                    1      1             1.0            15 B  127.1%
+
+      Proposed layout: team/rival
+        4 files would become 3.
+        Q1  1 file, 8 B   ->  1 file, 8 B
+        Q2  1 file, 8 B   ->  1 file, 8 B
+        Q3  2 files, 3 B  ->  1 file, 3 B
+
+      Merge groups, by most files (1)
+        team=PHO/rival=BKN: 2 files, 3 B
+        To see each group's files, add --all.
       """)
   })
 }

@@ -30,6 +30,16 @@ test "there are no steps for a table that has its own log" with scenarios {
   })
 }
 
+test "a log that's a file is named ahead of keys that aren't found" with scenarios {
+  with_dataset(
+    [("team=BOS/a.parquet", 2), ("team=BOS/b.parquet", 3), ("team=BOS/.hoodie", 0)],
+    () => {
+      expect run_command("d --steps --keep club --exact jersey {tiny_sizes}")
+        == refusal_for_log("team=BOS/.hoodie")
+    },
+  )
+}
+
 test "of several logs, the first in byte order is named" with scenarios {
   // A dash comes before a slash, though the survey enters a=x before a=x-y.
   (first, other) =
