@@ -35,6 +35,11 @@ pub fn fit(folder: Folder, layout: [Text]) -> Fit {
   }
 }
 
+// Returns the keys whose values have to become columns, in the order of today's layout.
+pub fn dropped_keys(today: [Text], proposed: [Text]) -> List<Text> {
+  today.filter(key => not proposed.has(key))
+}
+
 data Votes { folders: Int = 0, files: Int = 0 }
 
 // Returns the set of keys that most folders have, in the order that most of those use. Folders

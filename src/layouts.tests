@@ -12,6 +12,9 @@ expect fit_of("season=1/club=a") == :stray(:other_keys)
 expect fit_of("season=1/team=a/old") == :stray(:plain_name)
 expect fit_of("season=1/team=a/team=a") == :stray(:repeated_key)
 
+expect dropped_keys(["season", "team", "game"], ["team"]) == ["season", "game"]
+expect dropped_keys(["season", "team"], ["team", "season"]) == []
+
 fn inferred(paths: [Str]) -> Text { infer(samples.files(paths)).join("/") }
 
 expect inferred([]) == ""

@@ -2,6 +2,7 @@
 part proofs/report
 
 import json { Json }
+import ./analysis { Analysis }
 import ./clashes { Clash, Move }
 import ./dataset { File }
 import ./layouts { Misfit }
@@ -16,7 +17,6 @@ import ./report_rules {
 }
 import ./spellings { UsualSpellings, Variants }
 import ./survey { Survey }
-import ./typical
 
 pub data Report {
   files: Int,
@@ -147,14 +147,14 @@ pub fn build(
     }
   }
 
-  surveyed = survey.of(found.files, layout)
-  spelled = spellings.collect(found.files)
-  usual = spelled.usual()
-  asked = if given.is_empty() { typical.questions_for(surveyed, usual) } else { given }
+  analysis = Analysis(found.files, layout, given, tuning, chosen)
+  surveyed = analysis.surveyed
+  usual = analysis.usual
+  asked = analysis.asked
+  proposal = analysis.proposal
   batches = questions.batches_of(found.files)
   answers = asked.map(question => answer(question, batches))
   work_today = proposals.work(answers.map(each => each.cost), tuning.open_cost)
-  proposal = proposals.propose(surveyed, asked, tuning, chosen)
   prove every path: Text {
     surveyed.partitions.values().sum(files => count_with_path(files, path))
         + count_with_path(surveyed.strays, path)
@@ -207,8 +207,8 @@ pub fn build(
     layout: surveyed.layout,
     partitions: partition_sets(surveyed, usual),
     swapped: swapped_folders(surveyed, usual),
-    key_spellings: spelled.varied_keys(),
-    value_spellings: spelled.varied_values(),
+    key_spellings: analysis.spelled.varied_keys(),
+    value_spellings: analysis.spelled.varied_values(),
     strays: stray_list(surveyed),
     hidden: found.hidden,
     not_surveyed: found.gaps,

@@ -3,8 +3,10 @@ part proofs/steps
 
 import json { Json }
 import system { raw_name_bytes }
+import ./analysis { Analysis }
 import ./clashes { Move, folder_after }
 import ./dataset { File, unescape }
+import ./layouts
 import ./listing { Listing }
 import ./merges { Plan }
 import ./new_names { Namer }
@@ -17,7 +19,6 @@ import ./spellings { UsualSpellings, Variants }
 import ./step_rules { can_all_be_done, is_inside, is_of, leaves_none_behind, takes_only_members }
 import ./survey { Survey }
 import ./trees { Tree }
-import ./typical
 
 // `value_spellings` is as in the report. The steps treat each value's spellings as one.
 pub data Steps { layout: List<Text>, steps: List<Step>, value_spellings: List<Variants> = [] }
@@ -30,7 +31,6 @@ pub Steps is Json {
 // A merge group or an unmerged file, and the folder that it's bound for.
 data Transfer { files: List<File>, folder: Text }
 
-// The proposal is the one that `report.build` makes of the same arguments.
 pub fn build(
   found: Listing,
   layout: [Text],
@@ -57,18 +57,16 @@ pub fn build(
       and leaves_none_behind(result.steps, found.files, move)
   }
 
-  surveyed = survey.of(found.files, layout)
-  spelled = spellings.collect(found.files)
-  usual = spelled.usual()
-  asked = if given.is_empty() { typical.questions_for(surveyed, usual) } else { given }
-  plan = proposals.propose(surveyed, asked, tuning, chosen).plan
-  dropped = layout.filter(key => not plan.layout.has(key))
+  analysis = Analysis(found.files, layout, given, tuning, chosen)
+  plan = analysis.proposal.plan
+  usual = analysis.usual
+  dropped = layouts.dropped_keys(layout, plan.layout)
   transfers = transfers_for(plan, usual)
   steps = steps_for(transfers, found, dropped, usual)
   spec move = Move { today: layout, proposed: plan.layout, usual }
-  proof plan_follows_the_move(plan, surveyed, found.files, tuning.sizes, move)
+  proof plan_follows_the_move(plan, analysis.surveyed, found.files, tuning.sizes, move)
   proof steps_follow_the_move(steps, transfers, plan, found.files, move)
-  Steps { layout: plan.layout, steps, value_spellings: spelled.varied_values() }
+  Steps { layout: plan.layout, steps, value_spellings: analysis.spelled.varied_values() }
 }
 
 // Returns the merges and then the moves. A file that's in its folder already needn't move.

@@ -1,5 +1,6 @@
 // Words a report, or its steps, for people.
 import printf
+import ./layouts
 import ./page { Page, Row }
 import ./questions { Cost }
 import ./rehearsals { Source }
@@ -145,7 +146,7 @@ fn add_proposal(edit out: Page, result: Report) {
   proposed = result.proposed
   out.heading("Proposed layout: {layout_name(proposed.layout)}")
   out.line("{counted(result.files, "file")} would become {proposed.files.with_commas()}.")
-  dropped = result.layout.filter(key => not proposed.layout.has(key))
+  dropped = layouts.dropped_keys(result.layout, proposed.layout)
   if not dropped.is_empty() {
     out.line(
       "Before moving any file, make sure that its rows have a column for: {dropped.join(", ")}."
