@@ -20,9 +20,33 @@ import ./text_report
 // Rows are never read: apart from listing the dataset, the program only reads its questions.
 claim never uses files except [listing.list, read_questions]
 
-// No steps are ever listed for a dataset in which the survey met a table's own log.
-claim before steps.build(listed, _, _, _, _) {
-  every path in listed.hidden { not step_rules.is_log(path) }
+// They're all that the survey found, and the questions and sizes that the options gave.
+spec fn are_as_read(listed: Listing, given: List<Question>, limits: Tuning) -> Bool {
+  any listing.list returned found { identical(found, listed) }
+    and any read_questions returned asked { identical(asked, given) }
+    and any read_tuning returned tuning { identical(tuning, limits) }
+}
+
+// The report is of all that was listed and asked, and it's the one that gets printed.
+claim before report.build(listed, _, given, limits, _) { are_as_read(listed, given, limits) }
+
+claim before text_report.render(shown, _) {
+  any report.build returned built { identical(built, shown) }
+}
+
+claim before json.encode<Report>(shown) {
+  any report.build returned built { identical(built, shown) }
+}
+
+// So are the steps. None are listed if the survey is incomplete, or if it met a table's own log.
+claim before steps.build(listed, _, given, limits, _) {
+  are_as_read(listed, given, limits)
+    and listed.gaps.is_empty()
+    and every path in listed.hidden { not step_rules.is_log(path) }
+}
+
+claim before print_steps(shown, _) {
+  any steps.build returned built { identical(built, shown) }
 }
 
 // Surveys a dataset that's split into key=value folders.
@@ -57,8 +81,20 @@ Options is cli.Cli {
   as_json as "--json"
 }
 
+// What the options say about the dataset, once they've been read.
+data Request {
+  reader: Reader,
+  layout: List<Text>?,
+  kept: List<Text>?,
+  tuning: Tuning,
+  asked: List<Question>,
+}
+
 // Why the options can't be followed, in words for the user.
 data Mistake { message: Text }
+
+// Why a dataset can't be given steps, though it could be given a report.
+type NoSteps = incomplete(gaps: Text) | has_log(path: Text) | blocked(Obstacle)
 
 // Reads a list such as "season,team". An empty one is the flat layout.
 fn read_keys(option: Str, given: Text?) -> List<Text>? {
@@ -137,6 +173,15 @@ fn read_questions(options: Options, reader: Reader) -> List<Question> {
   asked
 }
 
+fn read_request(options: Options) -> Request {
+  reader = reader_for(options)
+  layout = read_keys("--layout", options.layout)
+  kept = read_keys("--keep", options.keep)
+  tuning = read_tuning(options)
+  asked = read_questions(options, reader)
+  Request { reader, layout, kept, tuning, asked }
+}
+
 // Returns none if the whole dataset was surveyed.
 fn describe_gaps(found: Listing) -> Text? {
   gap = try found.gaps.first()
@@ -155,93 +200,42 @@ fn check_keys(option: Str, keys: [Text], found: Listing) {
   fail not_found("{option}: no folder has the key {missing}", found)
 }
 
-fn describe_obstacle(obstacle: Obstacle) -> Text {
-  match obstacle {
-    :file_in_the_way(path, source) => "the stray {path} is where {source} needs a folder"
-    :long_name(path, source) =>
-      "{source} needs {path}, whose name would pass {rehearsals.max_name_bytes} bytes"
-  }
-}
+// Returns today's layout, unless an option names a key that wasn't found.
+fn checked_layout(found: Listing, request: Request) -> List<Text> {
+  check_keys("--exact", request.reader.exact_keys, found)
+  check_keys("--same", request.reader.synonyms.keys().sorted(), found)
 
-fn run(options: Options) -> u8 {
-  // Questions and folders are read in the same way, or a filter could miss its own folder.
-  claim every listing.list(_, for_folders) returned _ {
-    every question_syntax.parse(_, for_questions) returned _ {
-      identical(for_questions, for_folders)
-    }
-  }
-
-  // The report is of all that was listed and asked, and it's the one that gets printed. So are the
-  // steps, which also need the survey to be complete.
-  claim before report.build(listed, _, given, limits, _) {
-    any listing.list returned found { identical(found, listed) }
-      and any read_questions returned asked { identical(asked, given) }
-      and any read_tuning returned tuning { identical(tuning, limits) }
-  }
-
-  claim before steps.build(listed, _, given, limits, _) {
-    listed.gaps.is_empty()
-      and any listing.list returned found { identical(found, listed) }
-      and any read_questions returned asked { identical(asked, given) }
-      and any read_tuning returned tuning { identical(tuning, limits) }
-  }
-
-  claim before print_steps(shown, _) {
-    any steps.build returned built { identical(built, shown) }
-  }
-
-  claim before text_report.render(shown, _) {
-    any report.build returned built { identical(built, shown) }
-  }
-
-  claim before json.encode<Report>(shown) {
-    any report.build returned built { identical(built, shown) }
-  }
-
-  // If part of the dataset couldn't be surveyed, the exit code says so.
-  claim if succeeds {
-    any listing.list returned found { (result == 3) == not found.gaps.is_empty() }
-  }
-
-  reader = reader_for(options)
-  given_layout = read_keys("--layout", options.layout)
-  kept = read_keys("--keep", options.keep)
-  tuning = read_tuning(options)
-  asked = read_questions(options, reader)
-
-  found = listing.list(options.dataset.path(), reader)
-  if options.lists_steps and describe_gaps(found) is some(gaps) {
-    return io.report(3, "tinytables: no steps are listed, since {system.unquoted_line(gaps)}")
-  }
-
-  if options.lists_steps and found.first_log() is some(log) {
-    fail Mistake {
-      message: "no steps are listed, since {log} is a table's own log, which lists its files by name",
-    }
-  }
-
-  check_keys("--exact", reader.exact_keys, found)
-  check_keys("--same", reader.synonyms.keys().sorted(), found)
-
-  layout = given_layout else layouts.infer(found.files)
-  if kept is some(keys) and keys.first_where(key => not layout.has(key)) is some(key) {
+  layout = request.layout else layouts.infer(found.files)
+  if request.kept is some(keys) and keys.first_where(key => not layout.has(key)) is some(key) {
     fail not_found("--keep: the layout doesn't have the key {key}", found)
   }
 
-  if options.lists_steps {
-    print_steps(steps.build(found, layout, asked, tuning, kept), options.as_json)
-    return 0
-  }
+  layout
+}
 
-  result = report.build(found, layout, asked, tuning, kept)
-  output = if options.as_json {
-    json.encode(result) + "\n"
-  } else {
-    text_report.render(result, options.all)
-  }
+fn build_report(found: Listing, request: Request) -> Report {
+  report.build(found, checked_layout(found, request), request.asked, request.tuning, request.kept)
+}
 
+fn print_report(result: Report, as_json: Bool, shows_all: Bool) {
+  output = if as_json { json.encode(result) + "\n" } else { text_report.render(result, shows_all) }
   io.with_stdout(add => add(output))
-  exit_code(result)
+}
+
+fn exit_code(result: Report) -> u8 {
+  if not result.not_surveyed.is_empty() { 3 } else if result.is_consistent() { 0 } else { 1 }
+}
+
+// The order of the refusals is a rule, since it decides the message and the exit code: first an
+// incomplete survey, then a log, then a key that wasn't found, and last a step that can't be done.
+fn build_steps(found: Listing, request: Request) -> Steps {
+  if describe_gaps(found) is some(gaps) { fail NoSteps.incomplete(gaps) }
+  if found.first_log() is some(path) { fail NoSteps.has_log(path) }
+
+  layout = checked_layout(found, request)
+  steps.build(found, layout, request.asked, request.tuning, request.kept) catch Obstacle(obstacle) {
+    fail NoSteps.blocked(obstacle)
+  }
 }
 
 fn print_steps(result: Steps, as_json: Bool) {
@@ -254,20 +248,58 @@ fn print_steps(result: Steps, as_json: Bool) {
   io.with_stdout(add => add(output))
 }
 
-fn exit_code(result: Report) -> u8 {
-  if not result.not_surveyed.is_empty() { 3 } else if result.is_consistent() { 0 } else { 1 }
+fn NoSteps.reason(self) -> Text {
+  match self {
+    :incomplete(gaps) => gaps
+    :has_log(path) => "{path} is a table's own log, which lists its files by name"
+    :blocked(:file_in_the_way(path, source)) => "the stray {path} is where {source} needs a folder"
+    :blocked(:long_name(path, source)) =>
+      "{source} needs {path}, whose name would pass {rehearsals.max_name_bytes} bytes"
+  }
+}
+
+fn run(options: Options) -> u8 {
+  // Questions and folders are read in the same way, or a filter could miss its own folder.
+  claim every listing.list(_, for_folders) returned _ {
+    every question_syntax.parse(_, for_questions) returned _ {
+      identical(for_questions, for_folders)
+    }
+  }
+
+  // If part of the dataset couldn't be surveyed, the exit code says so.
+  claim if succeeds {
+    any listing.list returned found { (result == 3) == not found.gaps.is_empty() }
+  }
+
+  request = read_request(options)
+  found = listing.list(options.dataset.path(), request.reader)
+  if options.lists_steps {
+    print_steps(build_steps(found, request), options.as_json)
+    return 0
+  }
+
+  result = build_report(found, request)
+  print_report(result, options.as_json, options.all)
+  exit_code(result)
 }
 
 fn main() -> u8 {
+  // A refusal exits with 3 just if it's of steps for a dataset that couldn't all be surveyed.
+  claim every run(options) failed _ {
+    (result == 3)
+      == (options.lists_steps and any listing.list returned found { not found.gaps.is_empty() })
+  }
+
   options = cli.read<Options>("tinytables") catch e { return cli.report(e) }
   run(options) catch e {
     message = match e {
       Mistake(mistake) => mistake.message
-      Obstacle(obstacle) => "no steps are listed, since {describe_obstacle(obstacle)}"
+      NoSteps(refusal) => "no steps are listed, since {refusal.reason()}"
       io.Error(error) => "{error}"
       listing.TooLarge(_) => "the files' sizes add up to 8 EiB or more"
     }
 
-    io.report(2, "tinytables: {system.unquoted_line(message)}")
+    code: u8 = if e is NoSteps(:incomplete(_)) { 3 } else { 2 }
+    io.report(code, "tinytables: {system.unquoted_line(message)}")
   }
 }

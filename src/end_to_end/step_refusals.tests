@@ -134,3 +134,11 @@ test "there are no steps if a new name would be too long" with scenarios {
     expect result.stderr.ends_with(" needs {too_long}, whose name would pass 255 bytes\n")
   })
 }
+
+test "a key that isn't found is named ahead of a stray in the way" with scenarios {
+  with_dataset(large_files(["a=1/b=1/x", "a=2/b=1/x", "b=1"]), () => {
+    expect run_command("d --steps --keep b").stderr.contains("the stray b=1 is")
+    expect run_command("d --steps --keep b --exact c")
+      == refusal("--exact: no folder has the key c")
+  })
+}
