@@ -2,6 +2,7 @@
 import system { raw_name_bytes }
 import ./dataset { File }
 import ./merges { Plan }
+import ./paths { joined, path_in }
 import ./spellings { UsualSpellings }
 import ./survey
 
@@ -31,7 +32,7 @@ pub spec fn shows(clash: Clash, folder: Text, name: Text, files: [File]) -> Bool
   opaque
 
   files.size > 1
-    and clash.path.bytes == dataset.joined(folder, name)
+    and clash.path.bytes == joined(folder, name)
     and is_permutation(clash.files, files.map(file => file.path()))
 }
 
@@ -138,5 +139,5 @@ fn clash_at(folder: Str, name: Str, files: [File]) -> Clash {
   claim if files.size > 1 { shows(result, folder, name, files) }
 
   paths = files.map(file => file.path()).sorted_by(path => raw_name_bytes(path))
-  Clash { path: dataset.path_in(folder, name), files: paths }
+  Clash { path: path_in(folder, name), files: paths }
 }

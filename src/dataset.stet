@@ -1,6 +1,7 @@
 // Data files, and what the names of their folders say about them.
 import system
 import unicode
+import ./paths { joined, path_in }
 import ./places { Binding, Place }
 import ./synonyms { Synonyms }
 import ./values { Value }
@@ -23,24 +24,12 @@ pub data DataFile { folder: Frozen<Folder>, name: Text, size: ByteCount }
 // Partitions and merge plans all refer to the same files, which can number millions.
 pub type File = Frozen<DataFile>
 
-pub spec fn joined(folder: Str, name: Str) -> [u8] {
-  if folder.is_empty() { name.bytes } else { folder.bytes + ['/'] + name.bytes }
-}
-
 pub spec fn path_of(file: DataFile) -> [u8] { joined(file.folder.path, file.name) }
 
 pub fn DataFile.path(self) -> Text {
   claim result.bytes == path_of(self)
 
   path_in(@folder.path, @name)
-}
-
-pub fn path_in(folder: Str, name: Str) -> Text {
-  if folder.is_empty() { name } else { "{folder}/{name}" }
-}
-
-pub fn folder_and_name(path: Str) -> (Str, Str) {
-  if path.cut_last('/') is (folder, some(name)) { (folder, name) } else { ("", path) }
 }
 
 pub fn total_size(files: [File]) -> Int { files.sum(file => file.size) }

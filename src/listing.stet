@@ -2,6 +2,7 @@
 import io
 import system
 import ./dataset { ByteCount, DataFile, File, Folder, Reader }
+import ./paths { folder_and_name, path_in }
 
 // Something that may hold data, but couldn't be surveyed.
 pub data Gap { path: Text, reason: Text }
@@ -39,7 +40,7 @@ claim every name in log_names { is_hidden(name) }
 
 // Returns the path of the log that comes first in byte order.
 pub fn Listing.first_log(self) -> Text? {
-  logs = @hidden.filter(path => log_names.has(dataset.folder_and_name(path).1))
+  logs = @hidden.filter(path => log_names.has(folder_and_name(path).1))
   copy try logs.min_by(path => system.raw_name_bytes(path))
 }
 
@@ -51,7 +52,7 @@ data Entry { path: Text, sight: Sight }
 spec fn has_entry(listing: Listing, entry: Entry) -> Bool {
   match entry.sight {
     :file(size) => listing.files.any(file => {
-      (folder, name) = dataset.folder_and_name(entry.path)
+      (folder, name) = folder_and_name(entry.path)
       file.folder.path == folder and file.name == name and file.size == size
     })
     :folder => listing.folders.has(entry.path)
@@ -140,12 +141,12 @@ fn entries_of(folder: io.Folder, path: Str, names: [Text]) -> List<Entry> {
   claim result.size == names.size
   claim every name in names {
     result.any(entry => {
-      entry.path == dataset.path_in(path, name) and (entry.sight is :hidden) == is_hidden(name)
+      entry.path == path_in(path, name) and (entry.sight is :hidden) == is_hidden(name)
     })
   }
 
   in_order = names.sorted_by(name => system.raw_name_bytes(name))
-  in_order.map(name => Entry { path: dataset.path_in(path, name), sight: look_at(folder, name) })
+  in_order.map(name => Entry { path: path_in(path, name), sight: look_at(folder, name) })
 }
 
 fn look_at(folder: io.Folder, name: Str) -> Sight {
@@ -197,7 +198,7 @@ fn Lister.add_file(edit self, path: Str, reported_size: Int) {
   size = ByteCount.of(reported_size) else fail TooLarge {}
   @bytes = @bytes.checked_add(size) else fail TooLarge {}
 
-  (parent, name) = dataset.folder_and_name(path)
+  (parent, name) = folder_and_name(path)
   if not @folders.has(parent) { @folders[parent] = Frozen.of(@reader.folder(parent)) }
   @listing.files.push(Frozen.of(DataFile { folder: @folders[parent], name, size }))
 }

@@ -1,6 +1,6 @@
 // Chooses the paths of merged and moved files, so that none is overwritten.
-import ./dataset { path_in }
 import ./packing
+import ./paths { path_in }
 import ./rehearsals { Rehearsal }
 import ./step_rules { is_inside }
 

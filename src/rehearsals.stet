@@ -1,6 +1,6 @@
 // Tries steps on a dataset's paths in memory, so that each one sees what the earlier ones left.
 import system { raw_name_bytes }
-import ./dataset
+import ./paths { folder_and_name }
 import ./step_rules { can_all_be_done, kind_after }
 import ./trees { Kind, Tree }
 
@@ -61,7 +61,7 @@ pub fn Rehearsal.write(edit self, take path: Text, take sources: List<Source>) {
 
 fn Rehearsal.check_room(self, path: Str, source: Source) {
   if @now.has(path) { fail Obstacle.file_in_the_way(path, source.path) }
-  if raw_name_bytes(dataset.folder_and_name(path).1).size > max_name_bytes {
+  if raw_name_bytes(folder_and_name(path).1).size > max_name_bytes {
     fail Obstacle.long_name(path, source.path)
   }
 }

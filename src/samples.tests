@@ -1,15 +1,15 @@
 // Helpers that build values and datasets for tests.
 import ./dataset { DataFile, File, Reader }
 import ./listing { Listing }
+import ./paths { folder_and_name }
 import ./trees
 import ./values { Value }
 
 pub fn value(spelling: Str) -> Value { values.read(spelling) else panic("a null marker") }
 
 pub fn file(path: Str, size: Size = 1) -> File {
-  (before, after) = path.cut_last('/')
-  folder = Reader {}.folder(if after is none { "" } else { before })
-  Frozen.of(DataFile { folder: Frozen.of(folder), name: after else before, size })
+  (folder, name) = folder_and_name(path)
+  Frozen.of(DataFile { folder: Frozen.of(Reader {}.folder(folder)), name, size })
 }
 
 pub fn files(paths: [Str]) -> List<File> { paths.map(path => file(path)) }

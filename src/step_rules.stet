@@ -2,6 +2,7 @@
 // disk, and nothing of how names are chosen.
 import ./clashes { Move, folder_after }
 import ./dataset { File }
+import ./paths { folder_and_name }
 import ./rehearsals { Source, Step }
 import ./survey
 import ./trees { Kind, Tree, folder_of, is_above }
@@ -74,6 +75,6 @@ pub spec fn leaves_none_behind(steps: [Step], files: [File], move: Move) -> Bool
 
 // The path's last name is that of a table's own log, which any step would put out of date.
 pub spec fn is_log(path: Str) -> Bool {
-  name = dataset.folder_and_name(path).1
+  name = folder_and_name(path).1
   name == "_delta_log" or name == "_spark_metadata" or name == ".hoodie"
 }

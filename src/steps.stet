@@ -11,6 +11,7 @@ import ./listing { Listing }
 import ./merges { Plan }
 import ./new_names { Namer }
 import ./packing { Sizes }
+import ./paths { path_in }
 import ./places { Binding }
 import ./proposals { Tuning }
 import ./questions { Question }
@@ -131,7 +132,7 @@ fn steps_for(
 
 // Returns none for a merge group, whose files' names are lost.
 fn Transfer.wanted_path(self) -> Text? {
-  if @files is [file] { dataset.path_in(@folder, file.name) } else { none }
+  if @files is [file] { path_in(@folder, file.name) } else { none }
 }
 
 fn source(file: File, dropped: [Text], usual: UsualSpellings) -> Source {

@@ -1,13 +1,14 @@
 // What's at each path of a dataset, held in memory so that steps can be tried on it.
 import ./dataset
 import ./listing { Listing }
+import ./paths { folder_and_name }
 
 pub type Kind = file | folder | hidden
 
 // Each folder has the whole paths of its entries.
 pub type Tree { by_folder: Map<Text, Map<Text, Kind>> = Map() }
 
-pub fn folder_of(path: Str) -> Str { dataset.folder_and_name(path).0 }
+pub fn folder_of(path: Str) -> Str { folder_and_name(path).0 }
 
 pub spec fn is_above(folder: Str, path: Str) -> Bool {
   folder.size < path.size
