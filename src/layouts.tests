@@ -1,6 +1,7 @@
 import ./samples
+import ./readers { Reader }
 
-fn fit_of(path: Str) -> Fit { fit(dataset.Reader {}.folder(path), ["season", "team"]) }
+fn fit_of(path: Str) -> Fit { fit(Reader {}.folder(path), ["season", "team"]) }
 
 expect fit_of("season=1/team=a") == :in_order
 expect fit_of("SEASON=1/team=") == :in_order

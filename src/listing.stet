@@ -1,8 +1,9 @@
 // Lists a dataset's files from their names and metadata. No file is opened.
 import io
 import system
-import ./dataset { ByteCount, DataFile, File, Folder, Reader }
+import ./dataset { ByteCount, DataFile, File, Folder }
 import ./paths { folder_and_name, path_in }
+import ./readers { Reader }
 
 // Something that may hold data, but couldn't be surveyed.
 pub data Gap { path: Text, reason: Text }

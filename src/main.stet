@@ -4,7 +4,7 @@ import io
 import json
 import settings
 import system
-import ./dataset { ByteCount, Reader, SameValues }
+import ./dataset { ByteCount }
 import ./layouts
 import ./listing { Listing }
 import ./packing { Sizes }
@@ -16,6 +16,7 @@ import ./report { Report }
 import ./step_rules
 import ./steps { Steps }
 import ./text_report
+import ./readers { Reader, SameValues }
 
 // Rows are never read: apart from listing the dataset, the program only reads its questions.
 claim never uses files except [listing.list, read_questions]
@@ -101,7 +102,7 @@ fn read_keys(option: Str, given: Text?) -> List<Text>? {
   text = try given
   if text.is_empty() { return List<Text>() }
 
-  keys = text.split(',').map(key => dataset.read_key(key))
+  keys = text.split(',').map(key => readers.read_key(key))
   if keys.has("") or Set.of(keys).size < keys.size {
     fail Mistake { message: "{option} needs different keys with commas between them" }
   }
@@ -112,7 +113,7 @@ fn read_keys(option: Str, given: Text?) -> List<Text>? {
 // Reads a list such as "team=PHX,PHO".
 fn read_same(text: Str, reader: Reader) -> SameValues {
   (key_spelling, after_key) = text.cut('=')
-  key = dataset.read_key(key_spelling)
+  key = readers.read_key(key_spelling)
   spellings = (after_key else "").split(',').list()
   if key.is_empty() or spellings.size < 2 {
     fail Mistake {
@@ -129,7 +130,7 @@ fn read_same(text: Str, reader: Reader) -> SameValues {
 }
 
 fn reader_for(options: Options) -> Reader {
-  plain = Reader { exact_keys: options.exact.map(key => dataset.read_key(key)) }
+  plain = Reader { exact_keys: options.exact.map(key => readers.read_key(key)) }
   plain.joining(options.same.map(list => read_same(list.text(), plain)))
 }
 

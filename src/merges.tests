@@ -1,5 +1,6 @@
 import ./question_syntax
 import ./samples
+import ./readers { Reader }
 
 fn sample_plan(layout: [Text]) -> Plan {
   files = samples.files(["s=1/t=x/a", "s=1/t=y/b", "s=2/t=x/c", "t=X/s=01/d", "s=NULL/t=x/e"])
@@ -17,7 +18,7 @@ expect outputs_under(["t"]) == "acde b"
 expect outputs_under([]) == "abcde"
 
 test "a key that the layout drops is unknown, and strays still count" {
-  question = question_syntax.parse("s=1 and t=y", dataset.Reader {})
+  question = question_syntax.parse("s=1 and t=y", Reader {})
   strays = questions.batches_of(samples.files(["s=1/f", "s=2/g"]))
   expect sample_plan(["s", "t"]).cost(question, strays)
     == Cost { files: 2, bytes: 2, unsure_files: 1 }

@@ -1,9 +1,8 @@
 import ./question_syntax
 import ./samples
+import ./readers { Reader }
 
-fn ask(texts: [Str]) -> List<Question> {
-  texts.map(text => question_syntax.parse(text, dataset.Reader {}))
-}
+fn ask(texts: [Str]) -> List<Question> { texts.map(text => question_syntax.parse(text, Reader {})) }
 
 fn names(layouts: [List<Text>]) -> List<Text> { layouts.map(keys => keys.join("")) }
 

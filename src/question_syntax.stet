@@ -1,8 +1,8 @@
 // Reads questions such as `season = 2024 and team in (BOS, 'Golden State') and game >= 10`.
 import scan { Scanner }
-import ./dataset { Reader }
 import ./questions { Comparison, Filter, Question, Test }
 import ./values { Value }
+import ./readers { Reader }
 
 const spaces = ascii_set(" \t\r\n")
 const punctuation = ascii_set("=<>!(),;'\"")
@@ -12,7 +12,7 @@ pub fn parse(typed: Str, reader: Reader) -> Question {
   text = without_semicolon(typed)
   var input = scan.new(text), filters = List<Filter>()
   loop {
-    key = dataset.read_key(parse_word(edit input, "a key"))
+    key = readers.read_key(parse_word(edit input, "a key"))
     for test in parse_tests(edit input, key, reader) {
       filters.push(Filter { key, test, synonyms: reader.synonyms_of(key) })
     }

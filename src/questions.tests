@@ -1,4 +1,5 @@
 import ./samples { value }
+import ./readers { Reader }
 
 fn ask(filters: [Filter]) -> Question { Question { text: "", filters } }
 
@@ -47,7 +48,7 @@ test "a range on an exact key opens what it wants as a number or as text" {
     (Comparison.at_least, number >= limit or spelling >= bound),
     (Comparison.greater, number > limit or spelling > bound),
   )
-  place = dataset.Reader { exact_keys: ["jersey"] }.folder("jersey={spelling}").place
+  place = Reader { exact_keys: ["jersey"] }.folder("jersey={spelling}").place
   question = ask([Filter { key: "jersey", test: :compare(comparison, :text(bound)) }])
 
   // 0 and 00 are the same size, so neither is surely on one side of the other.

@@ -1,9 +1,10 @@
 // Helpers that build values and datasets for tests.
-import ./dataset { DataFile, File, Reader }
+import ./dataset { DataFile, File }
 import ./listing { Listing }
 import ./paths { folder_and_name }
 import ./trees
 import ./values { Value }
+import ./readers { Reader }
 
 pub fn value(spelling: Str) -> Value { values.read(spelling) else panic("a null marker") }
 

@@ -5,7 +5,7 @@ import json { Json }
 import system { raw_name_bytes }
 import ./analysis { Analysis }
 import ./clashes { Move, folder_after }
-import ./dataset { File, unescape }
+import ./dataset { File }
 import ./layouts
 import ./listing { Listing }
 import ./merges { Plan }
@@ -20,6 +20,7 @@ import ./spellings { UsualSpellings, Variants }
 import ./step_rules { can_all_be_done, is_inside, is_of, leaves_none_behind, takes_only_members }
 import ./survey { Survey }
 import ./trees { Tree }
+import ./readers { unescape }
 
 // `value_spellings` is as in the report. The steps treat each value's spellings as one.
 pub data Steps { layout: List<Text>, steps: List<Step>, value_spellings: List<Variants> = [] }

@@ -1,18 +1,18 @@
 // Makes up questions, for a run that's given none.
-import ./dataset
 import ./places { Binding }
 import ./question_syntax { write_word }
 import ./questions { Filter, Question }
 import ./spellings { UsualSpellings }
 import ./survey { Survey }
 import ./values { Value }
+import ./readers
 
 // Asks for one value of each key: the one with the median number of files.
 pub fn questions_for(surveyed: Survey, usual: UsualSpellings) -> List<Question> {
   surveyed.layout.filter_map(key => {
     value = try median_value(surveyed, key)
     spelling = usual.value(Binding { key, value })
-    text = "{write_word(dataset.spell_key(key))}={write_word(spelling)}"
+    text = "{write_word(readers.spell_key(key))}={write_word(spelling)}"
     Question { text, filters: [Filter { key, test: :one_of([value]) }] }
   })
 }

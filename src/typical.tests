@@ -1,5 +1,5 @@
-import ./dataset { Reader }
 import ./samples
+import ./readers { Reader }
 
 fn made_up_for(key: Str, value: Str) -> List<Question> {
   files = samples.files(["{key}={value}/x"])

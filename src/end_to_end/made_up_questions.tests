@@ -3,9 +3,9 @@ import json
 import printf
 import shlex
 import server/scenarios { run_command }
-import ../dataset
 import ../main { printed, report_of, tiny_sizes, with_dataset }
 import ../report { Report }
+import ../readers
 
 test "with no questions, a middling value of each key is asked for" with scenarios {
   files: List<(Text, Size)> = [
@@ -186,7 +186,7 @@ test "any made-up question that can be printed gets the same figures from --wher
   with_dataset(
     [("{level}/x", 1), ("{level}/y", 2), ("{key_spelling}=other/x", 4), ("z", 8)],
     () => {
-      has_key = not dataset.read_key(key_spelling).is_empty()
+      has_key = not readers.read_key(key_spelling).is_empty()
       command = if is_exact and has_key { shlex.join(["d", "--exact={key_spelling}"]) } else { "d" }
       made_up = report_of(command).questions
       expect made_up.size == Int(has_key)
