@@ -12,7 +12,8 @@ pub data Reader { exact_keys: List<Text> = [], synonyms: Map<Text, Frozen<Synony
 // Values of one key that the user has called the same.
 pub data SameValues { key: Text, values: List<Value> }
 
-fn synonyms_for(key: Str, lists: [SameValues]) -> Synonyms {
+// Joins this key's lists. Those of other keys mustn't count, since two keys can share values.
+fn join_lists(key: Str, lists: [SameValues]) -> Synonyms {
   claim every list in lists { list.key != key or result.joins(list.values) }
 
   synonyms.of(lists.filter(list => list.key == key).map(list => list.values))
@@ -32,12 +33,13 @@ pub fn Reader.joining(self, lists: [SameValues]) -> Reader {
       if joined.get(each.key) is some(same) { same.joins(each.values) }
     }
 
-    if not joined.has(list.key) { joined[list.key] = Frozen.of(synonyms_for(list.key, lists)) }
+    if not joined.has(list.key) { joined[list.key] = Frozen.of(join_lists(list.key, lists)) }
   }
 
   Reader { exact_keys: @exact_keys, synonyms: joined }
 }
 
+// Looks up what `joining` worked out. A key that had no lists has no synonyms.
 pub fn Reader.synonyms_of(self, key: Str) -> Frozen<Synonyms> {
   @synonyms.get(key) else Frozen.of(synonyms.of([]))
 }

@@ -1,3 +1,5 @@
+import ./samples
+
 fn value_in(path: Str, key: Str) -> Value? { copy try Reader {}.folder(path).place.value_of(key) }
 
 test "a path is read as keys and values" {
@@ -33,4 +35,27 @@ test "a partition doesn't depend on the order of levels, or on other keys" {
   layout: List<Text> = ["season", "team"]
   expect Reader {}.folder("team=bos/game=1/season=2024").place.partition(layout)
     == Reader {}.folder("season=2024/team=BOS").place
+}
+
+type Side = team | rival
+type Code = bkn | njn | pho | phx
+
+test "a key's values are read as they would be with its own lists alone" (
+  given: List<(Side, Code, Code)>,
+  key: Side,
+) {
+  lists = given.map(((of, a, b)) => {
+    SameValues { key: of.name, values: [samples.value(a.name), samples.value(b.name)] }
+  })
+
+  with_all = Reader {}.joining(lists)
+  with_own = Reader {}.joining(lists.filter(list => list.key == key.name))
+  for code in Code.all {
+    expect with_all.value(key.name, code.name) == with_own.value(key.name, code.name)
+
+    // A range goes by these.
+    value = samples.value(code.name)
+    expect with_all.synonyms_of(key.name).codes(value)
+      == with_own.synonyms_of(key.name).codes(value)
+  }
 }
