@@ -3,26 +3,15 @@ import system { raw_name_bytes }
 import ./dataset { File }
 import ./merges { Plan }
 import ./paths { joined, path_in }
+import ./placements { Placement, folder_after }
 import ./spellings { UsualSpellings }
 import ./survey
 
 // `files` has today's paths of the files that would end up at `path`.
 pub data Clash { path: Text, files: List<Text> }
 
-// For claims: today's layout, the proposed one and the partitions' names decide where a file goes.
-pub data Move { today: List<Text>, proposed: List<Text>, usual: UsualSpellings }
-
-// A stray stays where it is, and any other file goes to its partition's folder.
-pub spec fn folder_after(move: Move, file: File) -> Text {
-  if survey.is_stray(file, move.today) {
-    file.folder.path
-  } else {
-    move.usual.path(file.folder.place.partition(move.proposed), move.proposed)
-  }
-}
-
-pub spec fn bound_for(folder: Text, files: [File], move: Move) -> [File] {
-  files.filter(file => folder_after(move, file) == folder)
+pub spec fn bound_for(folder: Text, files: [File], placement: Placement) -> [File] {
+  files.filter(file => folder_after(placement, file) == folder)
 }
 
 pub spec fn named(name: Text, files: [File]) -> [File] { files.filter(file => file.name == name) }
@@ -37,18 +26,18 @@ pub spec fn shows(clash: Clash, folder: Text, name: Text, files: [File]) -> Bool
 }
 
 // Wherever several of the files would end up under one name, there's a clash that shows them all.
-pub spec fn misses_none(clashes: [Clash], files: [File], move: Move) -> Bool {
+pub spec fn misses_none(clashes: [Clash], files: [File], placement: Placement) -> Bool {
   every folder: Text, name: Text {
-    namesakes = named(name, bound_for(folder, files, move))
+    namesakes = named(name, bound_for(folder, files, placement))
     namesakes.size <= 1 or any clash in clashes { shows(clash, folder, name, namesakes) }
   }
 }
 
 // Each of the clashes would happen, to the very files that it shows.
-pub spec fn invents_none(clashes: [Clash], files: [File], move: Move) -> Bool {
+pub spec fn invents_none(clashes: [Clash], files: [File], placement: Placement) -> Bool {
   every clash in clashes {
     any folder: Text, name: Text {
-      shows(clash, folder, name, named(name, bound_for(folder, files, move)))
+      shows(clash, folder, name, named(name, bound_for(folder, files, placement)))
     }
   }
 }
@@ -57,12 +46,17 @@ pub spec fn unmerged(plan: Plan, strays: [File]) -> [File] {
   strays + plan.partitions.flat_map(partition => partition.unmerged())
 }
 
-// The move takes the files just where the plan has them.
-pub spec fn carries_out(move: Move, plan: Plan, strays: [File], usual: UsualSpellings) -> Bool {
-  every file in strays { folder_after(move, file) == file.folder.path }
+// The placement puts the files just where the plan has them.
+pub spec fn carries_out(
+  placement: Placement,
+  plan: Plan,
+  strays: [File],
+  usual: UsualSpellings,
+) -> Bool {
+  every file in strays { folder_after(placement, file) == file.folder.path }
     and every partition in plan.partitions {
       every file in partition.unmerged() {
-        folder_after(move, file) == usual.path(partition.place, plan.layout)
+        folder_after(placement, file) == usual.path(partition.place, plan.layout)
       }
     }
 }
@@ -70,10 +64,10 @@ pub spec fn carries_out(move: Move, plan: Plan, strays: [File], usual: UsualSpel
 // The clash with most files comes first. Paths are ordered by their bytes on the disk, which isn't
 // their order as text if they aren't UTF-8.
 pub fn find(plan: Plan, strays: [File], usual: UsualSpellings) -> List<Clash> {
-  claim every move: Move {
-    if carries_out(move, plan, strays, usual) {
-      misses_none(result, unmerged(plan, strays), move)
-        and invents_none(result, unmerged(plan, strays), move)
+  claim every placement: Placement {
+    if carries_out(placement, plan, strays, usual) {
+      misses_none(result, unmerged(plan, strays), placement)
+        and invents_none(result, unmerged(plan, strays), placement)
     }
   }
 
@@ -96,19 +90,23 @@ pub fn find(plan: Plan, strays: [File], usual: UsualSpellings) -> List<Clash> {
 
 // Returns the files that aren't merged, by the folder that they'd end up in. Strays stay put.
 fn unmerged_by_folder(plan: Plan, strays: [File], usual: UsualSpellings) -> Map<Text, List<File>> {
-  claim every move: Move, folder: Text {
-    if carries_out(move, plan, strays, usual) {
-      identical(result.get(folder) else [], bound_for(folder, unmerged(plan, strays), move))
+  claim every placement: Placement, folder: Text {
+    if carries_out(placement, plan, strays, usual) {
+      identical(result.get(folder) else [], bound_for(folder, unmerged(plan, strays), placement))
     }
   }
 
   var folders = strays.group_by(file => file.folder.path)
   for at, partition in plan.partitions {
-    invariant every move: Move, folder: Text {
-      if carries_out(move, plan, strays, usual) {
+    invariant every placement: Placement, folder: Text {
+      if carries_out(placement, plan, strays, usual) {
         identical(
           folders.get(folder) else [],
-          bound_for(folder, strays + plan.partitions[..at].flat_map(each => each.unmerged()), move),
+          bound_for(
+            folder,
+            strays + plan.partitions[..at].flat_map(each => each.unmerged()),
+            placement,
+          ),
         )
       }
     }

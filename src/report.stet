@@ -3,12 +3,13 @@ part proofs/report
 
 import json { Json }
 import ./analysis { Analysis }
-import ./clashes { Clash, Move }
+import ./clashes { Clash }
 import ./dataset { File }
 import ./layouts { Misfit }
 import ./listing { Gap, Listing }
 import ./merges { Plan }
 import ./packing { Output, Sizes }
+import ./placements { Placement }
 import ./proofs/sums { sum_of_flat_map }
 import ./proposals { Outcome, Tuning, exact_work }
 import ./questions { Batch, Cost, Question }
@@ -112,15 +113,15 @@ pub fn build(
 
   // If the proposal would put several files at one path, they're all shown, and nothing else is.
   claim any left: List<File> {
-    move = Move {
+    placement = Placement {
       today: layout,
       proposed: result.proposed.layout,
       usual: spellings.collect(found.files).usual(),
     }
 
     are_left(left, result.merge_groups, found.files)
-      and clashes.misses_none(result.name_clashes, left, move)
-      and clashes.invents_none(result.name_clashes, left, move)
+      and clashes.misses_none(result.name_clashes, left, placement)
+      and clashes.invents_none(result.name_clashes, left, placement)
   }
 
   // No layout looks better than it would be.
@@ -193,13 +194,13 @@ pub fn build(
 
   groups = merge_groups(proposal.plan, usual)
   name_clashes = clashes.find(proposal.plan, surveyed.strays, usual)
-  spec move = Move { today: layout, proposed: proposed.layout, usual }
+  spec placement = Placement { today: layout, proposed: proposed.layout, usual }
   spec left = clashes.unmerged(proposal.plan, surveyed.strays)
   proof unmerged_are_the_rest(proposal.plan, surveyed, found.files, tuning.sizes)
-  proof move_follows_the_plan(move, proposal.plan, surveyed, found.files, tuning.sizes)
+  proof placement_follows_the_plan(placement, proposal.plan, surveyed, found.files, tuning.sizes)
   prove are_left(left, groups, found.files)
-  prove clashes.misses_none(name_clashes, left, move)
-    and clashes.invents_none(name_clashes, left, move)
+  prove clashes.misses_none(name_clashes, left, placement)
+    and clashes.invents_none(name_clashes, left, placement)
 
   Report {
     files: found.files.size,

@@ -1,8 +1,8 @@
 // The terms in which steps are claimed to be safe. They say what the owner's script would do to the
 // disk, and nothing of how names are chosen.
-import ./clashes { Move, folder_after }
 import ./dataset { File }
 import ./paths { folder_and_name }
+import ./placements { Placement, folder_after }
 import ./rehearsals { Source, Step }
 import ./survey
 import ./trees { Kind, Tree, folder_of, is_above }
@@ -52,22 +52,22 @@ pub spec fn is_inside(path: Text, folder: Text) -> Bool {
 }
 
 // Each source is a data file that isn't a stray, and it goes to its partition's folder.
-pub spec fn takes_only_members(steps: [Step], files: [File], move: Move) -> Bool {
+pub spec fn takes_only_members(steps: [Step], files: [File], placement: Placement) -> Bool {
   every step in steps {
     every source in step.sources {
       any file in files {
         is_of(source, file)
-          and not survey.is_stray(file, move.today)
-          and is_inside(step.path, folder_after(move, file))
+          and not survey.is_stray(file, placement.today)
+          and is_inside(step.path, folder_after(placement, file))
       }
     }
   }
 }
 
 // A file that no step takes is in the right folder already.
-pub spec fn leaves_none_behind(steps: [Step], files: [File], move: Move) -> Bool {
+pub spec fn leaves_none_behind(steps: [Step], files: [File], placement: Placement) -> Bool {
   every file in files {
-    file.folder.path == folder_after(move, file) or any step in steps {
+    file.folder.path == folder_after(placement, file) or any step in steps {
       any source in step.sources { is_of(source, file) }
     }
   }

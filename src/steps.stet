@@ -4,7 +4,6 @@ part proofs/steps
 import json { Json }
 import system { raw_name_bytes }
 import ./analysis { Analysis }
-import ./clashes { Move, folder_after }
 import ./dataset { File }
 import ./layouts
 import ./listing { Listing }
@@ -12,6 +11,7 @@ import ./merges { Plan }
 import ./new_names { Namer }
 import ./packing { Sizes }
 import ./paths { path_in }
+import ./placements { Placement, folder_after }
 import ./places { Binding }
 import ./proposals { Tuning }
 import ./questions { Question }
@@ -49,14 +49,14 @@ pub fn build(
 
   // Files go to their partitions' folders and nowhere else, and strays are never touched.
   claim if succeeds {
-    move = Move {
+    placement = Placement {
       today: layout,
       proposed: result.layout,
       usual: spellings.collect(found.files).usual(),
     }
 
-    takes_only_members(result.steps, found.files, move)
-      and leaves_none_behind(result.steps, found.files, move)
+    takes_only_members(result.steps, found.files, placement)
+      and leaves_none_behind(result.steps, found.files, placement)
   }
 
   analysis = Analysis(found.files, layout, given, tuning, chosen)
@@ -65,9 +65,9 @@ pub fn build(
   dropped = layouts.dropped_keys(layout, plan.layout)
   transfers = transfers_for(plan, usual)
   steps = steps_for(transfers, found, dropped, usual)
-  spec move = Move { today: layout, proposed: plan.layout, usual }
-  proof plan_follows_the_move(plan, analysis.surveyed, found.files, tuning.sizes, move)
-  proof steps_follow_the_move(steps, transfers, plan, found.files, move)
+  spec placement = Placement { today: layout, proposed: plan.layout, usual }
+  proof plan_follows_the_placement(plan, analysis.surveyed, found.files, tuning.sizes, placement)
+  proof steps_follow_the_placement(steps, transfers, plan, found.files, placement)
   Steps { layout: plan.layout, steps, value_spellings: analysis.spelled.varied_values() }
 }
 

@@ -114,8 +114,8 @@ proof fn outputs_split(outputs: [Output], f: fn(File) -> Int) {
   if outputs.size > 0 { outputs_split(outputs[..outputs.size - 1], f) }
 }
 
-proof fn move_follows_the_plan(
-  move: Move,
+proof fn placement_follows_the_plan(
+  placement: Placement,
   plan: Plan,
   surveyed: Survey,
   files: [File],
@@ -124,9 +124,9 @@ proof fn move_follows_the_plan(
   require survey.places_each_once(surveyed, files), survey.places_by_folder(surveyed, files)
   require merges.has_valid_groups(plan, sizes),
     merges.uses_each_once(plan, survey.members_of(surveyed))
-  require move.today == surveyed.layout, move.proposed == plan.layout
+  require placement.today == surveyed.layout, placement.proposed == plan.layout
 
-  claim clashes.carries_out(move, plan, surveyed.strays, move.usual)
+  claim clashes.carries_out(placement, plan, surveyed.strays, placement.usual)
 
   plan_keeps_the_rules(plan, surveyed, files, sizes)
 }

@@ -38,53 +38,53 @@ spec fn carry_out(steps: [Step], transfers: [Transfer]) -> Bool {
 }
 
 // The plan has just the files that aren't strays, each in the partition that it's bound for.
-spec fn follows(plan: Plan, files: [File], move: Move) -> Bool {
+spec fn follows(plan: Plan, files: [File], placement: Placement) -> Bool {
   every partition in plan.partitions {
     every output in partition.outputs {
       every file in output.sources {
         files.has(file)
-          and not survey.is_stray(file, move.today)
-          and folder_after(move, file) == move.usual.path(partition.place, plan.layout)
+          and not survey.is_stray(file, placement.today)
+          and folder_after(placement, file) == placement.usual.path(partition.place, plan.layout)
       }
     }
   }
     and every file in files {
-      survey.is_stray(file, move.today) or any partition in plan.partitions {
+      survey.is_stray(file, placement.today) or any partition in plan.partitions {
         any output in partition.outputs { output.sources.has(file) }
       }
     }
 }
 
-proof fn plan_follows_the_move(
+proof fn plan_follows_the_placement(
   plan: Plan,
   surveyed: Survey,
   files: [File],
   sizes: Sizes,
-  move: Move,
+  placement: Placement,
 ) {
   require survey.places_each_once(surveyed, files), survey.places_by_folder(surveyed, files)
   require merges.has_valid_groups(plan, sizes),
     merges.uses_each_once(plan, survey.members_of(surveyed))
-  require move.today == surveyed.layout, move.proposed == plan.layout
+  require placement.today == surveyed.layout, placement.proposed == plan.layout
 
-  claim follows(plan, files, move)
+  claim follows(plan, files, placement)
 
   merges.sources_are_from(plan, survey.members_of(surveyed))
   prove every file in survey.members_of(surveyed) {
-    files.has(file) and not survey.is_stray(file, move.today)
+    files.has(file) and not survey.is_stray(file, placement.today)
   }
 }
 
-proof fn steps_follow_the_move(
+proof fn steps_follow_the_placement(
   steps: [Step],
   transfers: [Transfer],
   plan: Plan,
   files: [File],
-  move: Move,
+  placement: Placement,
 ) {
-  require follows(plan, files, move), carry_out(steps, transfers)
-  require are_from(transfers, plan, move.usual), cover(transfers, plan, move.usual)
+  require follows(plan, files, placement), carry_out(steps, transfers)
+  require are_from(transfers, plan, placement.usual), cover(transfers, plan, placement.usual)
 
-  claim takes_only_members(steps, files, move)
-  claim leaves_none_behind(steps, files, move)
+  claim takes_only_members(steps, files, placement)
+  claim leaves_none_behind(steps, files, placement)
 }
