@@ -19,12 +19,12 @@ pub fn Analysis.new(
   layout: [Text],
   given: List<Question>,
   tuning: Tuning,
-  chosen: List<Text>?,
+  kept: List<Text>?,
 ) -> Analysis {
   surveyed = survey.of(files, layout)
   spelled = spellings.collect(files)
   usual = spelled.usual()
   asked = if given.is_empty() { typical.questions_for(surveyed, usual) } else { given }
-  proposal = proposals.propose(surveyed, asked, tuning, chosen)
+  proposal = proposals.propose(surveyed, asked, tuning, kept)
   Analysis { surveyed, spelled, usual, asked, proposal }
 }

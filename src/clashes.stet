@@ -17,7 +17,7 @@ pub spec fn bound_for(folder: Text, files: [File], placement: Placement) -> [Fil
 pub spec fn named(name: Text, files: [File]) -> [File] { files.filter(file => file.name == name) }
 
 // The clash is at this folder and name, and shows just these files, of which there are several.
-pub spec fn shows(clash: Clash, folder: Text, name: Text, files: [File]) -> Bool {
+pub spec fn is_clash_of(clash: Clash, folder: Text, name: Text, files: [File]) -> Bool {
   opaque
 
   files.size > 1
@@ -29,7 +29,7 @@ pub spec fn shows(clash: Clash, folder: Text, name: Text, files: [File]) -> Bool
 pub spec fn misses_none(clashes: [Clash], files: [File], placement: Placement) -> Bool {
   every folder: Text, name: Text {
     namesakes = named(name, bound_for(folder, files, placement))
-    namesakes.size <= 1 or any clash in clashes { shows(clash, folder, name, namesakes) }
+    namesakes.size <= 1 or any clash in clashes { is_clash_of(clash, folder, name, namesakes) }
   }
 }
 
@@ -37,7 +37,7 @@ pub spec fn misses_none(clashes: [Clash], files: [File], placement: Placement) -
 pub spec fn invents_none(clashes: [Clash], files: [File], placement: Placement) -> Bool {
   every clash in clashes {
     any folder: Text, name: Text {
-      shows(clash, folder, name, named(name, bound_for(folder, files, placement)))
+      is_clash_of(clash, folder, name, named(name, bound_for(folder, files, placement)))
     }
   }
 }
@@ -47,7 +47,7 @@ pub spec fn unmerged(plan: Plan, strays: [File]) -> [File] {
 }
 
 // The placement puts the files just where the plan has them.
-pub spec fn carries_out(
+pub spec fn agrees_with_plan(
   placement: Placement,
   plan: Plan,
   strays: [File],
@@ -65,7 +65,7 @@ pub spec fn carries_out(
 // their order as text if they aren't UTF-8.
 pub fn find(plan: Plan, strays: [File], usual: UsualSpellings) -> List<Clash> {
   claim every placement: Placement {
-    if carries_out(placement, plan, strays, usual) {
+    if agrees_with_plan(placement, plan, strays, usual) {
       misses_none(result, unmerged(plan, strays), placement)
         and invents_none(result, unmerged(plan, strays), placement)
     }
@@ -76,12 +76,12 @@ pub fn find(plan: Plan, strays: [File], usual: UsualSpellings) -> List<Clash> {
   clashes = folders.entry_list().flat_map(entry => clashes_in(entry.key, entry.value))
   prove every folder: Text, name: Text {
     namesakes = named(name, folders.get(folder) else [])
-    namesakes.size <= 1 or any clash in clashes { shows(clash, folder, name, namesakes) }
+    namesakes.size <= 1 or any clash in clashes { is_clash_of(clash, folder, name, namesakes) }
   }
 
   prove every clash in clashes {
     any folder: Text, name: Text {
-      shows(clash, folder, name, named(name, folders.get(folder) else []))
+      is_clash_of(clash, folder, name, named(name, folders.get(folder) else []))
     }
   }
 
@@ -91,7 +91,7 @@ pub fn find(plan: Plan, strays: [File], usual: UsualSpellings) -> List<Clash> {
 // Returns the files that aren't merged, by the folder that they'd end up in. Strays stay put.
 fn unmerged_by_folder(plan: Plan, strays: [File], usual: UsualSpellings) -> Map<Text, List<File>> {
   claim every placement: Placement, folder: Text {
-    if carries_out(placement, plan, strays, usual) {
+    if agrees_with_plan(placement, plan, strays, usual) {
       identical(result.get(folder) else [], bound_for(folder, unmerged(plan, strays), placement))
     }
   }
@@ -99,7 +99,7 @@ fn unmerged_by_folder(plan: Plan, strays: [File], usual: UsualSpellings) -> Map<
   var folders = strays.group_by(file => file.folder.path)
   for at, partition in plan.partitions {
     invariant every placement: Placement, folder: Text {
-      if carries_out(placement, plan, strays, usual) {
+      if agrees_with_plan(placement, plan, strays, usual) {
         identical(
           folders.get(folder) else [],
           bound_for(
@@ -120,11 +120,11 @@ fn unmerged_by_folder(plan: Plan, strays: [File], usual: UsualSpellings) -> Map<
 fn clashes_in(folder: Str, files: [File]) -> List<Clash> {
   claim every name: Text {
     named(name, files).size <= 1
-      or any clash in result { shows(clash, folder, name, named(name, files)) }
+      or any clash in result { is_clash_of(clash, folder, name, named(name, files)) }
   }
 
   claim every clash in result {
-    any name: Text { shows(clash, folder, name, named(name, files)) }
+    any name: Text { is_clash_of(clash, folder, name, named(name, files)) }
   }
 
   groups = files.group_by(file => file.name).entry_list()
@@ -134,7 +134,7 @@ fn clashes_in(folder: Str, files: [File]) -> List<Clash> {
 }
 
 fn clash_at(folder: Str, name: Str, files: [File]) -> Clash {
-  claim if files.size > 1 { shows(result, folder, name, files) }
+  claim if files.size > 1 { is_clash_of(result, folder, name, files) }
 
   paths = files.map(file => file.path()).sorted_by(path => raw_name_bytes(path))
   Clash { path: path_in(folder, name), files: paths }

@@ -21,10 +21,10 @@ pub data TooLarge {}
 type Lister {
   reader: Reader,
   listing: Listing = Listing {},
-  folders: Map<Text, Frozen<Folder>> = Map(),
+  folder_cache: Map<Text, Frozen<Folder>> = Map(),  // so that a folder's files share one reading
   bytes: ByteCount = 0,
 }
-  claim every path, folder in @folders { folder.path == path }
+  claim every path, folder in @folder_cache { folder.path == path }
 
 // This is Spark's rule, which lets a key begin with an underscore.
 fn is_hidden(name: [u8]) -> Bool {
@@ -200,6 +200,6 @@ fn Lister.add_file(edit self, path: Str, reported_size: Int) {
   @bytes = @bytes.checked_add(size) else fail TooLarge {}
 
   (parent, name) = folder_and_name(path)
-  if not @folders.has(parent) { @folders[parent] = Frozen.of(@reader.folder(parent)) }
-  @listing.files.push(Frozen.of(DataFile { folder: @folders[parent], name, size }))
+  if not @folder_cache.has(parent) { @folder_cache[parent] = Frozen.of(@reader.folder(parent)) }
+  @listing.files.push(Frozen.of(DataFile { folder: @folder_cache[parent], name, size }))
 }

@@ -85,8 +85,8 @@ Options is cli.Cli {
 // What the options say about the dataset, once they've been read.
 data Request {
   reader: Reader,
-  layout: List<Text>?,
-  kept: List<Text>?,
+  layout: List<Text>?,  // the keys that --layout gives
+  kept: List<Text>?,    // the keys that --keep gives
   tuning: Tuning,
   asked: List<Question>,
 }

@@ -102,13 +102,8 @@ pub fn cheapest(outcomes: [Outcome], open_cost: ByteCount) -> Outcome {
 // `outcomes` has one for each layout that was tried, and `plan` is for the proposed one.
 pub data Proposal { outcomes: List<Outcome>, proposed: Outcome, plan: Plan }
 
-// Proposes the cheapest layout, unless the user has chosen one.
-pub fn propose(
-  surveyed: Survey,
-  asked: [Question],
-  tuning: Tuning,
-  chosen: List<Text>?,
-) -> Proposal {
+// Proposes the cheapest layout, unless `kept` has the keys that --keep gave.
+pub fn propose(surveyed: Survey, asked: [Question], tuning: Tuning, kept: List<Text>?) -> Proposal {
   claim is_sound(result.proposed, result.plan, surveyed, asked, tuning.sizes)
   claim every each in result.outcomes {
     any plan: Plan { is_sound(each, plan, surveyed, asked, tuning.sizes) }
@@ -116,8 +111,8 @@ pub fn propose(
 
   claim result.outcomes.has(result.proposed)
   claim result.outcomes.any(each => each.layout == surveyed.layout)
-  claim if chosen is some(keys) { result.proposed.layout == keys }
-  claim if chosen is none {
+  claim if kept is some(keys) { result.proposed.layout == keys }
+  claim if kept is none {
     every other in result.outcomes {
       exact_work(result.proposed.costs, tuning.open_cost)
         <= exact_work(other.costs, tuning.open_cost)
@@ -126,14 +121,14 @@ pub fn propose(
 
   members = surveyed.members()
   var tried = candidates(surveyed.layout, asked)
-  if chosen is some(layout) { tried.push_unique(layout) }
+  if kept is some(layout) { tried.push_unique(layout) }
 
   // Each plan is dropped once it's been measured, since it has an entry for every file.
   outcomes = tried.map(layout => {
     outcome(merges.plan(members, layout, tuning.sizes), surveyed.strays, asked)
   })
 
-  layout = chosen else cheapest(outcomes, tuning.open_cost).layout
+  layout = kept else cheapest(outcomes, tuning.open_cost).layout
   plan = merges.plan(members, layout, tuning.sizes)
   Proposal { outcomes, proposed: outcome(plan, surveyed.strays, asked), plan }
 }

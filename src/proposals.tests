@@ -20,10 +20,10 @@ test "each question's own keys are tried, and not only the first's" {
 }
 
 // Two seasons of twenty games, each with one file.
-fn proposed_keys(file_size: Size, asked: [Str], chosen: List<Text>? = none) -> Text {
+fn proposed_keys(file_size: Size, asked: [Str], kept: List<Text>? = none) -> Text {
   files = List.filled_by(40, index => samples.file("s={index / 20}/g={index % 20}/x", file_size))
   tuning = Tuning { sizes: Sizes { small: 100, target: 400 }, open_cost: 50 }
-  proposal = propose(survey.of(files, ["s", "g"]), ask(asked), tuning, chosen)
+  proposal = propose(survey.of(files, ["s", "g"]), ask(asked), tuning, kept)
   expect proposal.outcomes.has(proposal.proposed)
   proposal.plan.layout.join("")
 }

@@ -14,7 +14,7 @@ import ./proofs/sums { sum_of_flat_map }
 import ./proposals { Outcome, Tuning, exact_work }
 import ./questions { Batch, Cost, Question }
 import ./report_rules {
-  are_left, are_members, count_with_path, is_achievable, share_a_partition, shows,
+  are_left, are_members, count_with_path, is_achievable, lists_just, share_a_partition,
 }
 import ./spellings { UsualSpellings, Variants }
 import ./survey { Survey }
@@ -62,7 +62,7 @@ pub fn build(
   layout: [Text],
   given: List<Question>,
   tuning: Tuning,
-  chosen: List<Text>?,
+  kept: List<Text>?,
 ) -> Report {
   claim result.layout == layout and result.not_surveyed == found.gaps
   claim result.files == found.files.size and result.bytes == found.files.sum(file => file.size)
@@ -77,7 +77,7 @@ pub fn build(
   claim result.strays.size == found.files.count(file => survey.is_stray(file, layout))
   claim every partition in result.partitions {
     any files: List<File> {
-      shows(partition, files)
+      lists_just(partition, files)
         and are_members(files, found.files, layout)
         and share_a_partition(files, layout)
         and survey.is_whole(files, found.files, layout)
@@ -94,7 +94,7 @@ pub fn build(
   // A merge group never crosses partitions of the proposed layout, and keeps to the sizes.
   claim every group in result.merge_groups {
     any sources: List<File> {
-      shows(group, sources)
+      lists_just(group, sources)
         and sources.size > 1
         and packing.can_merge(sources, tuning.sizes)
         and are_members(sources, found.files, layout)
@@ -140,15 +140,15 @@ pub fn build(
   claim result.layouts.any(
     each => each.layout == result.proposed.layout and each.costs == result.proposed.costs
   )
-  claim if chosen is some(keys) { result.proposed.layout == keys }
-  claim if chosen is none {
+  claim if kept is some(keys) { result.proposed.layout == keys }
+  claim if kept is none {
     every other in result.layouts {
       exact_work(result.proposed.costs, tuning.open_cost)
         <= exact_work(other.costs, tuning.open_cost)
     }
   }
 
-  analysis = Analysis(found.files, layout, given, tuning, chosen)
+  analysis = Analysis(found.files, layout, given, tuning, kept)
   surveyed = analysis.surveyed
   usual = analysis.usual
   asked = analysis.asked
@@ -224,7 +224,7 @@ pub fn build(
 
 fn partition_sets(surveyed: Survey, usual: UsualSpellings) -> List<FileSet> {
   claim result.size == surveyed.partitions.size
-  claim every i, set in result { shows(set, surveyed.partitions.values()[i]) }
+  claim every i, set in result { lists_just(set, surveyed.partitions.values()[i]) }
   claim every path: Text {
     result.sum(set => set.files.count_of(path))
       == surveyed.partitions.values().sum(files => count_with_path(files, path))
@@ -244,7 +244,7 @@ fn stray_list(surveyed: Survey) -> List<Stray> {
 }
 
 fn file_set(partition: Str, files: [File]) -> FileSet {
-  claim shows(result, files)
+  claim lists_just(result, files)
   claim every path: Text { result.files.count_of(path) == count_with_path(files, path) }
 
   FileSet { partition, bytes: dataset.total_size(files), files: files.map(file => file.path()) }
@@ -283,7 +283,9 @@ fn alternative(outcome: Outcome, tuning: Tuning, work_today: i128) -> Alternativ
 fn merge_groups(plan: Plan, usual: UsualSpellings) -> List<FileSet> {
   claim every group in result {
     any partition in plan.partitions {
-      any output in partition.outputs { output.sources.size > 1 and shows(group, output.sources) }
+      any output in partition.outputs {
+        output.sources.size > 1 and lists_just(group, output.sources)
+      }
     }
   }
 

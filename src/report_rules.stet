@@ -10,8 +10,8 @@ pub spec fn count_with_path(files: [File], path: Str) -> Int {
   files.sum(file => if path_of(file.value) == path.bytes { 1 } else { 0 })
 }
 
-// The set shows just these files, and their total size.
-pub spec fn shows(set: FileSet, files: [File]) -> Bool {
+// The set lists just these files, and their total size.
+pub spec fn lists_just(set: FileSet, files: [File]) -> Bool {
   set.bytes == files.sum(file => file.size)
     and set.files.size == files.size
     and every i in 0..files.size { set.files[i].bytes == path_of(files[i].value) }

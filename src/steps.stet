@@ -38,12 +38,12 @@ pub fn build(
   layout: [Text],
   given: List<Question>,
   tuning: Tuning,
-  chosen: List<Text>?,
+  kept: List<Text>?,
 ) -> Steps {
   // Taken in order, every step can be done, and none overwrites anything.
   claim if succeeds {
     any today: Tree {
-      trees.shows(today, found) and can_all_be_done(result.steps, today)
+      trees.matches_listing(today, found) and can_all_be_done(result.steps, today)
     }
   }
 
@@ -59,7 +59,7 @@ pub fn build(
       and leaves_none_behind(result.steps, found.files, placement)
   }
 
-  analysis = Analysis(found.files, layout, given, tuning, chosen)
+  analysis = Analysis(found.files, layout, given, tuning, kept)
   plan = analysis.proposal.plan
   usual = analysis.usual
   dropped = layouts.dropped_keys(layout, plan.layout)
@@ -102,16 +102,18 @@ fn steps_for(
   usual: UsualSpellings,
 ) -> List<Step> {
   claim if succeeds {
-    any tree: Tree { trees.shows(tree, found) and can_all_be_done(result, tree) }
+    any tree: Tree {
+      trees.matches_listing(tree, found) and can_all_be_done(result, tree)
+    }
   }
 
-  claim if succeeds { carry_out(result, transfers) }
+  claim if succeeds { are_steps_for(result, transfers) }
 
   var namer = Namer(Set.of(transfers.filter_map(transfer => transfer.wanted_path())))
   var rehearsal = Rehearsal(trees.of(found))
   for at, transfer in transfers {
     invariant rehearsal.steps.size == at
-    invariant every i in 0..at { carries_out(rehearsal.steps[i], transfers[i]) }
+    invariant every i in 0..at { is_step_for(rehearsal.steps[i], transfers[i]) }
 
     name = transfer.files[0].name
     path = if transfer.files.size > 1 {

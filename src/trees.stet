@@ -29,7 +29,7 @@ pub fn folders_above(path: Str) -> List<Text> {
 }
 
 // The tree has all that was listed, and nothing is taken for a file or a folder unless it is one.
-pub spec fn shows(tree: Tree, found: Listing) -> Bool {
+pub spec fn matches_listing(tree: Tree, found: Listing) -> Bool {
   every path: Text {
     tree.kind_at(path)
       == if found.files.any(file => dataset.path_of(file.value) == path.bytes) {
@@ -45,7 +45,7 @@ pub spec fn shows(tree: Tree, found: Listing) -> Bool {
 }
 
 pub fn of(found: Listing) -> Tree {
-  claim shows(result, found)
+  claim matches_listing(result, found)
 
   var tree = Tree {}
   for path in found.folders { tree.add(path, :folder) }

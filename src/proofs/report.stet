@@ -126,7 +126,7 @@ proof fn placement_follows_the_plan(
     merges.uses_each_once(plan, survey.members_of(surveyed))
   require placement.today == surveyed.layout, placement.proposed == plan.layout
 
-  claim clashes.carries_out(placement, plan, surveyed.strays, placement.usual)
+  claim clashes.agrees_with_plan(placement, plan, surveyed.strays, placement.usual)
 
   plan_keeps_the_rules(plan, surveyed, files, sizes)
 }

@@ -25,15 +25,15 @@ spec fn cover(transfers: [Transfer], plan: Plan, usual: UsualSpellings) -> Bool 
 }
 
 // The step takes just the transfer's files, to its folder.
-spec fn carries_out(step: Step, transfer: Transfer) -> Bool {
+spec fn is_step_for(step: Step, transfer: Transfer) -> Bool {
   is_inside(step.path, transfer.folder)
     and step.sources.size == transfer.files.size
     and every i, file in transfer.files { is_of(step.sources[i], file) }
 }
 
-spec fn carry_out(steps: [Step], transfers: [Transfer]) -> Bool {
+spec fn are_steps_for(steps: [Step], transfers: [Transfer]) -> Bool {
   steps.size >= transfers.size and every i, step in steps {
-    if i < transfers.size { carries_out(step, transfers[i]) } else { step.sources.is_empty() }
+    if i < transfers.size { is_step_for(step, transfers[i]) } else { step.sources.is_empty() }
   }
 }
 
@@ -82,7 +82,7 @@ proof fn steps_follow_the_placement(
   files: [File],
   placement: Placement,
 ) {
-  require follows(plan, files, placement), carry_out(steps, transfers)
+  require follows(plan, files, placement), are_steps_for(steps, transfers)
   require are_from(transfers, plan, placement.usual), cover(transfers, plan, placement.usual)
 
   claim takes_only_members(steps, files, placement)
