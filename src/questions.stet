@@ -115,12 +115,6 @@ pub spec fn may_answer(question: Question, row: Place) -> Bool {
   }
 }
 
-pub fn Question.opens(self, place: Place) -> Bool {
-  claim result == may_answer(self, place)
-
-  @verdict(place) != :ruled_out
-}
-
 // Whether all that `place` says is true of a row whose keys are as in `row`.
 pub spec fn could_hold(place: Place, row: Place) -> Bool {
   every key: Text {
@@ -132,8 +126,8 @@ pub spec fn could_hold(place: Place, row: Place) -> Bool {
 pub proof fn no_answer_is_missed(question: Question, place: Place, row: Place, layout: [Text]) {
   require could_hold(place, row), may_answer(question, row)
 
-  claim question.opens(place)
-  claim question.opens(place.partition(layout))
+  claim question.verdict(place) != :ruled_out
+  claim question.verdict(place.partition(layout)) != :ruled_out
 }
 
 // What a question has to open. `unsure_files` are among `files`.

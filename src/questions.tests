@@ -52,7 +52,8 @@ test "a range on an exact key opens what it wants as a number or as text" {
   question = ask([Filter { key: "jersey", test: :compare(comparison, :text(bound)) }])
 
   // 0 and 00 are the same size, so neither is surely on one side of the other.
-  expect question.opens(place) == (is_wanted or (number == limit and spelling != bound))
+  is_opened = question.verdict(place) != :ruled_out
+  expect is_opened == (is_wanted or (number == limit and spelling != bound))
 }
 
 test "unknown keys are counted, unless another filter rules the file out" {
