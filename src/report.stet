@@ -14,7 +14,7 @@ import ./proofs/sums { sum_of_flat_map }
 import ./proposals { Outcome, Tuning, exact_work }
 import ./questions { Batch, Cost, Question }
 import ./report_rules {
-  are_left, are_members, count_with_path, is_achievable, lists_just, share_a_partition,
+  are_left, are_members, count_with_path, is_achievable, lists_just, one_if_at, share_a_partition,
 }
 import ./spellings { UsualSpellings, Variants }
 import ./survey { Survey }
@@ -161,11 +161,7 @@ pub fn build(
         + count_with_path(surveyed.strays, path)
       == count_with_path(found.files, path)
   } by {
-    survey.totals_split(
-      surveyed,
-      found.files,
-      file => if dataset.path_of(file.value) == path.bytes { 1 } else { 0 },
-    )
+    survey.totals_split(surveyed, found.files, file => one_if_at(path, file))
   }
 
   proof survey.partitions_are_whole(surveyed, found.files)
@@ -296,13 +292,9 @@ fn merge_groups(plan: Plan, usual: UsualSpellings) -> List<FileSet> {
   }
 
   claim every path: Text {
-    result.sum(group => group.files.count_of(path))
-      == plan.partitions.sum(
-        partition => merged_total(
-          partition.outputs,
-          file => if dataset.path_of(file.value) == path.bytes { 1 } else { 0 },
-        )
-      )
+    result.sum(group => group.files.count_of(path)) == plan.partitions.sum(
+      partition => merged_total(partition.outputs, file => one_if_at(path, file))
+    )
   }
 
   claim result.sum(group => group.files.size - 1) == plan.partitions.sum(

@@ -6,8 +6,12 @@ import ./questions { Question }
 import ./report { Alternative, FileSet }
 import ./survey
 
+pub spec fn one_if_at(path: Str, file: File) -> Int {
+  if path_of(file.value) == path.bytes { 1 } else { 0 }
+}
+
 pub spec fn count_with_path(files: [File], path: Str) -> Int {
-  files.sum(file => if path_of(file.value) == path.bytes { 1 } else { 0 })
+  files.sum(file => one_if_at(path, file))
 }
 
 // The set lists just these files, and their total size.

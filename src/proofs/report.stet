@@ -19,16 +19,8 @@ proof fn plan_keeps_the_rules(plan: Plan, surveyed: Survey, files: [File], sizes
       partition => partition.outputs.sum(output => count_with_path(output.sources, path))
     ) <= count_with_path(files, path)
   } by {
-    merges.totals_are_kept(
-      plan,
-      survey.members_of(surveyed),
-      file => if dataset.path_of(file.value) == path.bytes { 1 } else { 0 },
-    )
-    survey.totals_split(surveyed, files, file => if dataset.path_of(file.value) == path.bytes {
-      1
-    } else {
-      0
-    })
+    merges.totals_are_kept(plan, survey.members_of(surveyed), file => one_if_at(path, file))
+    survey.totals_split(surveyed, files, file => one_if_at(path, file))
   }
 
   claim surveyed.strays.size + plan.partitions.sum(partition => partition.outputs.size)
@@ -58,21 +50,11 @@ proof fn unmerged_are_the_rest(plan: Plan, surveyed: Survey, files: [File], size
   }
 
   claim every path: Text {
-    count_with_path(clashes.unmerged(plan, surveyed.strays), path)
-        + plan.partitions.sum(
-          partition => merged_total(
-            partition.outputs,
-            file => if dataset.path_of(file.value) == path.bytes { 1 } else { 0 },
-          )
-        )
-      == count_with_path(files, path)
+    count_with_path(clashes.unmerged(plan, surveyed.strays), path) + plan.partitions.sum(
+      partition => merged_total(partition.outputs, file => one_if_at(path, file))
+    ) == count_with_path(files, path)
   } by {
-    unmerged_and_merged_add_up(
-      plan,
-      surveyed,
-      files,
-      file => if dataset.path_of(file.value) == path.bytes { 1 } else { 0 },
-    )
+    unmerged_and_merged_add_up(plan, surveyed, files, file => one_if_at(path, file))
   }
 
   plan_keeps_the_rules(plan, surveyed, files, sizes)
