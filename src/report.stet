@@ -47,14 +47,19 @@ pub data Stray { path: Text, bytes: Int, reason: Misfit }
 // What a question costs today. `absent_keys` are those of its keys that no folder has.
 pub data Answer { question: Text, cost: Cost, absent_keys: List<Text> }
 
-// A layout with its small files merged. `costs` has one for each question, and `relative_work` is
-// their work as a fraction of today's, or none if today's is zero.
+// An Outcome as the report gives it, with its work as a fraction of today's, or none if today's is
+// zero. It's a record of its own because its fields are the JSON's, and because only the report
+// works out today's work: a layout is chosen without it, and the steps never need it.
 pub data Alternative {
   layout: List<Text>,
   partitions: Int,
   files: Int,
   costs: List<Cost>,
   relative_work: F64?,
+}
+
+pub spec fn Alternative.outcome(self) -> Outcome {
+  Outcome { layout: @layout, partitions: @partitions, files: @files, costs: @costs }
 }
 
 pub fn build(
@@ -125,9 +130,9 @@ pub fn build(
   }
 
   // No layout looks better than it would be.
-  claim is_achievable(result.proposed, found.files, layout, given, tuning.sizes)
+  claim is_achievable(result.proposed.outcome(), found.files, layout, given, tuning.sizes)
   claim every each in result.layouts {
-    is_achievable(each, found.files, layout, given, tuning.sizes)
+    is_achievable(each.outcome(), found.files, layout, given, tuning.sizes)
   }
 
   claim every each in result.layouts {
@@ -149,55 +154,18 @@ pub fn build(
   }
 
   analysis = Analysis(found.files, layout, given, tuning, kept)
+  proof survey_keeps_the_rules(analysis)
+  proof plan_keeps_the_rules(analysis)
+  proof unmerged_are_the_rest(analysis)
+  proof placement_follows_the_plan(analysis)
+  proof outcomes_are_achievable(analysis, given)
+
   surveyed = analysis.surveyed
-  usual = analysis.usual
-  asked = analysis.asked
   proposal = analysis.proposal
+  usual = analysis.usual
   batches = questions.batches_of(found.files)
-  answers = asked.map(question => answer(question, batches))
+  answers = analysis.asked.map(question => answer(question, batches))
   work_today = proposals.work(answers.map(each => each.cost), tuning.open_cost)
-  prove every path: Text {
-    surveyed.partitions.values().sum(files => count_with_path(files, path))
-        + count_with_path(surveyed.strays, path)
-      == count_with_path(found.files, path)
-  } by {
-    survey.totals_split(surveyed, found.files, file => one_if_at(path, file))
-  }
-
-  proof survey.partitions_are_whole(surveyed, found.files)
-  proof plan_keeps_the_rules(proposal.plan, surveyed, found.files, tuning.sizes)
-  compared = proposal.outcomes.map(outcome => alternative(outcome, tuning, work_today))
-  proposed = alternative(proposal.proposed, tuning, work_today)
-  proof outcome_is_achievable(
-    proposed, proposal.proposed, surveyed, found.files, asked, given, tuning.sizes,
-  )
-  prove every i in 0..compared.size {
-    is_achievable(compared[i], found.files, layout, given, tuning.sizes)
-      and every j, question in given {
-        compared[i].costs[j].bytes >= questions.bytes_opened(question, found.files)
-      }
-  } by {
-    outcome_is_achievable(
-      compared[i],
-      proposal.outcomes[i],
-      surveyed,
-      found.files,
-      asked,
-      given,
-      tuning.sizes,
-    )
-  }
-
-  groups = merge_groups(proposal.plan, usual)
-  name_clashes = clashes.find(proposal.plan, surveyed.strays, usual)
-  spec placement = Placement { today: layout, proposed: proposed.layout, usual }
-  spec left = clashes.unmerged(proposal.plan, surveyed.strays)
-  proof unmerged_are_the_rest(proposal.plan, surveyed, found.files, tuning.sizes)
-  proof placement_follows_the_plan(placement, proposal.plan, surveyed, found.files, tuning.sizes)
-  prove are_left(left, groups, found.files)
-  prove clashes.misses_none(name_clashes, left, placement)
-    and clashes.invents_none(name_clashes, left, placement)
-
   Report {
     files: found.files.size,
     bytes: dataset.total_size(found.files),
@@ -211,10 +179,10 @@ pub fn build(
     not_surveyed: found.gaps,
     are_questions_made_up: given.is_empty(),
     questions: answers,
-    layouts: compared,
-    proposed,
-    merge_groups: groups,
-    name_clashes,
+    layouts: proposal.outcomes.map(outcome => alternative(outcome, tuning, work_today)),
+    proposed: alternative(proposal.proposed, tuning, work_today),
+    merge_groups: merge_groups(proposal.plan, usual),
+    name_clashes: clashes.find(proposal.plan, surveyed.strays, usual),
   }
 }
 
@@ -266,6 +234,8 @@ fn answer(question: Question, batches: [Batch]) -> Answer {
 }
 
 fn alternative(outcome: Outcome, tuning: Tuning, work_today: i128) -> Alternative {
+  claim result.outcome() == outcome
+
   work = proposals.work(outcome.costs, tuning.open_cost)
   Alternative {
     layout: outcome.layout,

@@ -2,8 +2,9 @@
 import ./dataset { File, path_of }
 import ./merges { Plan }
 import ./packing { Sizes }
+import ./proposals { Outcome }
 import ./questions { Question }
-import ./report { Alternative, FileSet }
+import ./report { FileSet }
 import ./survey
 
 pub spec fn one_if_at(path: Str, file: File) -> Int {
@@ -42,7 +43,7 @@ pub spec fn are_left(files: [File], groups: [FileSet], all_files: [File]) -> Boo
 
 // The figures are those of a plan that moves and merges the members by the rules. Strays stay put.
 pub spec fn is_achievable(
-  figures: Alternative,
+  figures: Outcome,
   files: [File],
   today: [Text],
   asked: [Question],

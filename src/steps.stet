@@ -65,9 +65,8 @@ pub fn build(
   dropped = layouts.dropped_keys(layout, plan.layout)
   transfers = transfers_for(plan, usual)
   steps = steps_for(transfers, found, dropped, usual)
-  spec placement = Placement { today: layout, proposed: plan.layout, usual }
-  proof plan_follows_the_placement(plan, analysis.surveyed, found.files, tuning.sizes, placement)
-  proof steps_follow_the_placement(steps, transfers, plan, found.files, placement)
+  proof plan_follows_the_placement(analysis)
+  proof steps_follow_the_placement(steps, transfers, plan, found.files, analysis.placement())
   Steps { layout: plan.layout, steps, value_spellings: analysis.spelled.varied_values() }
 }
 

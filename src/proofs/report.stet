@@ -1,11 +1,30 @@
 // Lemmas that carry the rules from files to the paths that a report shows.
 part of report
 
-// Restates a plan for the survey's members in terms of the whole dataset.
-proof fn plan_keeps_the_rules(plan: Plan, surveyed: Survey, files: [File], sizes: Sizes) {
-  require survey.places_each_once(surveyed, files), survey.places_by_folder(surveyed, files)
-  require merges.has_valid_groups(plan, sizes),
-    merges.uses_each_once(plan, survey.members_of(surveyed))
+// Each path is in one partition or among the strays, and no partition is split in two.
+proof fn survey_keeps_the_rules(analysis: Analysis) {
+  spec surveyed = analysis.surveyed
+
+  claim every path: Text {
+    surveyed.partitions.values().sum(files => count_with_path(files, path))
+        + count_with_path(surveyed.strays, path)
+      == count_with_path(analysis.files, path)
+  } by {
+    survey.totals_split(surveyed, analysis.files, file => one_if_at(path, file))
+  }
+
+  claim every members in surveyed.partitions.values() {
+    survey.is_whole(members, analysis.files, surveyed.layout)
+  }
+
+  survey.partitions_are_whole(surveyed, analysis.files)
+}
+
+// Restates the plan, which is for the survey's members, in terms of the whole dataset.
+proof fn plan_keeps_the_rules(analysis: Analysis) {
+  spec plan = analysis.proposal.plan
+  spec surveyed = analysis.surveyed
+  spec files = analysis.files
 
   claim every partition in plan.partitions {
     every output in partition.outputs {
@@ -39,14 +58,14 @@ proof fn plan_keeps_the_rules(plan: Plan, surveyed: Survey, files: [File], sizes
 }
 
 // Each of the dataset's files is either merged or checked for clashes.
-proof fn unmerged_are_the_rest(plan: Plan, surveyed: Survey, files: [File], sizes: Sizes) {
-  require survey.places_each_once(surveyed, files), survey.places_by_folder(surveyed, files)
-  require merges.has_valid_groups(plan, sizes),
-    merges.uses_each_once(plan, survey.members_of(surveyed))
+proof fn unmerged_are_the_rest(analysis: Analysis) {
+  spec plan = analysis.proposal.plan
+  spec surveyed = analysis.surveyed
+  spec files = analysis.files
 
   claim every file in clashes.unmerged(plan, surveyed.strays) { files.has(file) }
   claim clashes.unmerged(plan, surveyed.strays).size <= files.size by {
-    unmerged_and_merged_add_up(plan, surveyed, files, _ => 1)
+    unmerged_and_merged_add_up(analysis, _ => 1)
   }
 
   claim every path: Text {
@@ -54,24 +73,20 @@ proof fn unmerged_are_the_rest(plan: Plan, surveyed: Survey, files: [File], size
       partition => merged_total(partition.outputs, file => one_if_at(path, file))
     ) == count_with_path(files, path)
   } by {
-    unmerged_and_merged_add_up(plan, surveyed, files, file => one_if_at(path, file))
+    unmerged_and_merged_add_up(analysis, file => one_if_at(path, file))
   }
 
-  plan_keeps_the_rules(plan, surveyed, files, sizes)
+  plan_keeps_the_rules(analysis)
 }
 
 spec fn merged_total(outputs: [Output], f: fn(File) -> Int) -> Int {
   outputs.sum(output => if output.sources.size > 1 { output.sources.sum(f) } else { 0 })
 }
 
-proof fn unmerged_and_merged_add_up(
-  plan: Plan,
-  surveyed: Survey,
-  files: [File],
-  f: fn(File) -> Int,
-) {
-  require survey.places_each_once(surveyed, files),
-    merges.uses_each_once(plan, survey.members_of(surveyed))
+proof fn unmerged_and_merged_add_up(analysis: Analysis, f: fn(File) -> Int) {
+  spec plan = analysis.proposal.plan
+  spec surveyed = analysis.surveyed
+  spec files = analysis.files
 
   claim clashes.unmerged(plan, surveyed.strays).sum(f)
       + plan.partitions.sum(partition => merged_total(partition.outputs, f))
@@ -96,61 +111,62 @@ proof fn outputs_split(outputs: [Output], f: fn(File) -> Int) {
   if outputs.size > 0 { outputs_split(outputs[..outputs.size - 1], f) }
 }
 
-proof fn placement_follows_the_plan(
-  placement: Placement,
-  plan: Plan,
-  surveyed: Survey,
-  files: [File],
-  sizes: Sizes,
-) {
-  require survey.places_each_once(surveyed, files), survey.places_by_folder(surveyed, files)
-  require merges.has_valid_groups(plan, sizes),
-    merges.uses_each_once(plan, survey.members_of(surveyed))
-  require placement.today == surveyed.layout, placement.proposed == plan.layout
+proof fn placement_follows_the_plan(analysis: Analysis) {
+  claim clashes.agrees_with_plan(
+    analysis.placement(),
+    analysis.proposal.plan,
+    analysis.surveyed.strays,
+    analysis.usual,
+  )
 
-  claim clashes.agrees_with_plan(placement, plan, surveyed.strays, placement.usual)
-
-  plan_keeps_the_rules(plan, surveyed, files, sizes)
+  plan_keeps_the_rules(analysis)
 }
 
-// Does the same for a layout's figures. `asked` is `given`, or the questions made up in its place.
-proof fn outcome_is_achievable(
-  shown: Alternative,
-  figures: Outcome,
-  surveyed: Survey,
-  files: [File],
-  asked: [Question],
-  given: [Question],
-  sizes: Sizes,
-) {
-  require survey.places_each_once(surveyed, files), survey.places_by_folder(surveyed, files)
-  require any plan: Plan { proposals.is_sound(figures, plan, surveyed, asked, sizes) }
-  require shown.layout == figures.layout, shown.partitions == figures.partitions
-  require shown.files == figures.files, shown.costs == figures.costs
-  require given.size == 0 or identical(given, asked)
+// Restates each layout's figures in terms of the whole dataset, and of the questions that were
+// given.
+proof fn outcomes_are_achievable(analysis: Analysis, given: [Question]) {
+  require given.size == 0 or identical(given, analysis.asked)
 
-  claim is_achievable(shown, files, surveyed.layout, given, sizes)
-  claim shown.costs.size == asked.size
+  claim every figures in analysis.proposal.outcomes {
+    is_achievable(figures, analysis.files, analysis.surveyed.layout, given, analysis.sizes)
+      and figures.costs.size == analysis.asked.size
+      and every i, question in given {
+        figures.costs[i].bytes >= questions.bytes_opened(question, analysis.files)
+      }
+  } by {
+    outcome_is_achievable(figures, analysis, given)
+  }
+}
+
+proof fn outcome_is_achievable(figures: Outcome, analysis: Analysis, given: [Question]) {
+  require analysis.proposal.outcomes.has(figures)
+  require given.size == 0 or identical(given, analysis.asked)
+
+  spec surveyed = analysis.surveyed
+  spec files = analysis.files
+
+  claim is_achievable(figures, files, surveyed.layout, given, analysis.sizes)
+  claim figures.costs.size == analysis.asked.size
   claim every i, question in given {
-    shown.costs[i].bytes >= questions.bytes_opened(question, files)
+    figures.costs[i].bytes >= questions.bytes_opened(question, files)
   }
 
   spec members = files.filter(file => not survey.is_stray(file, surveyed.layout))
 
   prove every question in given {
-    merges.bytes_opened_in(question, survey.members_of(surveyed), shown.layout)
-      == merges.bytes_opened_in(question, members, shown.layout)
+    merges.bytes_opened_in(question, survey.members_of(surveyed), figures.layout)
+      == merges.bytes_opened_in(question, members, figures.layout)
   } by {
     permutation_sum(
       survey.members_of(surveyed),
       members,
-      file => questions.if_opened(question, file.folder.place.partition(shown.layout), file.size),
+      file => questions.if_opened(question, file.folder.place.partition(figures.layout), file.size),
     )
   }
 
   prove every question in given {
     questions.bytes_opened(question, surveyed.strays)
-        + merges.bytes_opened_in(question, survey.members_of(surveyed), shown.layout)
+        + merges.bytes_opened_in(question, survey.members_of(surveyed), figures.layout)
       >= questions.bytes_opened(question, files)
   } by {
     survey.totals_split(
@@ -158,6 +174,6 @@ proof fn outcome_is_achievable(
       files,
       file => questions.if_opened(question, file.folder.place, file.size),
     )
-    merges.moving_saves_no_bytes(question, survey.members_of(surveyed), shown.layout)
+    merges.moving_saves_no_bytes(question, survey.members_of(surveyed), figures.layout)
   }
 }

@@ -55,23 +55,13 @@ spec fn follows(plan: Plan, files: [File], placement: Placement) -> Bool {
     }
 }
 
-proof fn plan_follows_the_placement(
-  plan: Plan,
-  surveyed: Survey,
-  files: [File],
-  sizes: Sizes,
-  placement: Placement,
-) {
-  require survey.places_each_once(surveyed, files), survey.places_by_folder(surveyed, files)
-  require merges.has_valid_groups(plan, sizes),
-    merges.uses_each_once(plan, survey.members_of(surveyed))
-  require placement.today == surveyed.layout, placement.proposed == plan.layout
+proof fn plan_follows_the_placement(analysis: Analysis) {
+  claim follows(analysis.proposal.plan, analysis.files, analysis.placement())
 
-  claim follows(plan, files, placement)
-
-  merges.sources_are_from(plan, survey.members_of(surveyed))
-  prove every file in survey.members_of(surveyed) {
-    files.has(file) and not survey.is_stray(file, placement.today)
+  spec members = survey.members_of(analysis.surveyed)
+  merges.sources_are_from(analysis.proposal.plan, members)
+  prove every file in members {
+    analysis.files.has(file) and not survey.is_stray(file, analysis.surveyed.layout)
   }
 }
 
