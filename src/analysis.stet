@@ -40,6 +40,15 @@ pub fn Analysis.new(
   Analysis { files, sizes: tuning.sizes, surveyed, spelled, usual, asked, proposal }
 }
 
+// The survey and the plan each have an entry for every file. Once they're apart, each is freed
+// after its last use.
+pub fn Analysis.into_parts(
+  take self,
+) -> (Survey, Spellings, UsualSpellings, List<Question>, Proposal) {
+  Analysis { surveyed, spelled, usual, asked, proposal, .. } = take self
+  (surveyed, spelled, usual, asked, proposal)
+}
+
 pub spec fn Analysis.placement(self) -> Placement {
   Placement { today: @surveyed.layout, proposed: @proposal.plan.layout, usual: @usual }
 }

@@ -160,29 +160,33 @@ pub fn build(
   proof placement_follows_the_plan(analysis)
   proof outcomes_are_achievable(analysis, given)
 
-  surveyed = analysis.surveyed
-  proposal = analysis.proposal
-  usual = analysis.usual
+  (surveyed, spelled, usual, asked, proposal) = analysis.into_parts()
   batches = questions.batches_of(found.files)
-  answers = analysis.asked.map(question => answer(question, batches))
+  answers = asked.map(question => answer(question, batches))
   work_today = proposals.work(answers.map(each => each.cost), tuning.open_cost)
+
+  // These come first, so that the plan is freed before the partitions' paths are written out.
+  compared = proposal.outcomes.map(outcome => alternative(outcome, tuning, work_today))
+  proposed = alternative(proposal.proposed, tuning, work_today)
+  groups = merge_groups(proposal.plan, usual)
+  name_clashes = clashes.find(proposal.plan, surveyed.strays, usual)
   Report {
     files: found.files.size,
     bytes: dataset.total_size(found.files),
     layout: surveyed.layout,
     partitions: partition_sets(surveyed, usual),
     swapped: swapped_folders(surveyed, usual),
-    key_spellings: analysis.spelled.varied_keys(),
-    value_spellings: analysis.spelled.varied_values(),
+    key_spellings: spelled.varied_keys(),
+    value_spellings: spelled.varied_values(),
     strays: stray_list(surveyed),
     hidden: found.hidden,
     not_surveyed: found.gaps,
     are_questions_made_up: given.is_empty(),
     questions: answers,
-    layouts: proposal.outcomes.map(outcome => alternative(outcome, tuning, work_today)),
-    proposed: alternative(proposal.proposed, tuning, work_today),
-    merge_groups: merge_groups(proposal.plan, usual),
-    name_clashes: clashes.find(proposal.plan, surveyed.strays, usual),
+    layouts: compared,
+    proposed,
+    merge_groups: groups,
+    name_clashes,
   }
 }
 

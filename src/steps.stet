@@ -60,14 +60,16 @@ pub fn build(
   }
 
   analysis = Analysis(found.files, layout, given, tuning, kept)
-  plan = analysis.proposal.plan
-  usual = analysis.usual
+  spec placement = analysis.placement()
+  proof plan_follows_the_placement(analysis)
+
+  (_, spelled, usual, _, proposal) = analysis.into_parts()
+  plan = proposal.plan
   dropped = layouts.dropped_keys(layout, plan.layout)
   transfers = transfers_for(plan, usual)
   steps = steps_for(transfers, found, dropped, usual)
-  proof plan_follows_the_placement(analysis)
-  proof steps_follow_the_placement(steps, transfers, plan, found.files, analysis.placement())
-  Steps { layout: plan.layout, steps, value_spellings: analysis.spelled.varied_values() }
+  proof steps_follow_the_placement(steps, transfers, plan, found.files, placement)
+  Steps { layout: plan.layout, steps, value_spellings: spelled.varied_values() }
 }
 
 // Returns the merges and then the moves. A file that's in its folder already needn't move.
