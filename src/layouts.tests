@@ -1,5 +1,5 @@
-import ./samples
 import ./readers { Reader }
+import ./samples
 
 fn fit_of(path: Str) -> Fit { fit(Reader {}.folder(path), ["season", "team"]) }
 

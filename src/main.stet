@@ -11,12 +11,12 @@ import ./packing { Sizes }
 import ./proposals { Tuning }
 import ./question_syntax
 import ./questions { Question }
+import ./readers { Reader, SameValues }
 import ./rehearsals { Obstacle }
 import ./report { Report }
 import ./step_rules
 import ./steps { Steps }
 import ./text_report
-import ./readers { Reader, SameValues }
 
 // Rows are never read: apart from listing the dataset, the program only reads its questions.
 claim never uses files except [listing.list, read_questions]

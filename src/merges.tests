@@ -1,6 +1,6 @@
 import ./question_syntax
-import ./samples
 import ./readers { Reader }
+import ./samples
 
 fn sample_plan(layout: [Text]) -> Plan {
   files = samples.files(["s=1/t=x/a", "s=1/t=y/b", "s=2/t=x/c", "t=X/s=01/d", "s=NULL/t=x/e"])

@@ -1,5 +1,5 @@
 // Packs one partition's small files into files of up to a target size.
-import ./dataset { ByteCount, DataFile, File }
+import ./dataset { ByteCount, File }
 
 // A file is small if it's below `small`, and a merged file is at most `target`.
 pub data Sizes { small: ByteCount, target: ByteCount } where small <= target

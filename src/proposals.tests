@@ -1,6 +1,6 @@
 import ./question_syntax
-import ./samples
 import ./readers { Reader }
+import ./samples
 
 fn ask(texts: [Str]) -> List<Question> { texts.map(text => question_syntax.parse(text, Reader {})) }
 

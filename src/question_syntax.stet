@@ -1,8 +1,8 @@
 // Reads questions such as `season = 2024 and team in (BOS, 'Golden State') and game >= 10`.
 import scan { Scanner }
 import ./questions { Comparison, Filter, Question, Test }
-import ./values { Value }
 import ./readers { Reader }
+import ./values { Value }
 
 const spaces = ascii_set(" \t\r\n")
 const punctuation = ascii_set("=<>!(),;'\"")

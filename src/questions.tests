@@ -1,5 +1,5 @@
-import ./samples { value }
 import ./readers { Reader }
+import ./samples { value }
 
 fn ask(filters: [Filter]) -> Question { Question { text: "", filters } }
 

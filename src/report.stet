@@ -8,7 +8,7 @@ import ./dataset { File }
 import ./layouts { Misfit }
 import ./listing { Gap, Listing }
 import ./merges { Plan }
-import ./packing { Output, Sizes }
+import ./packing { Output }
 import ./placements { Placement }
 import ./proofs/sums { sum_of_flat_map }
 import ./proposals { Outcome, Tuning, exact_work }

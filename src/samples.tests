@@ -2,9 +2,9 @@
 import ./dataset { DataFile, File }
 import ./listing { Listing }
 import ./paths { folder_and_name }
+import ./readers { Reader }
 import ./trees
 import ./values { Value }
-import ./readers { Reader }
 
 pub fn value(spelling: Str) -> Value { values.read(spelling) else panic("a null marker") }
 

@@ -9,18 +9,17 @@ import ./layouts
 import ./listing { Listing }
 import ./merges { Plan }
 import ./new_names { Namer }
-import ./packing { Sizes }
 import ./paths { path_in }
 import ./placements { Placement, folder_after }
 import ./places { Binding }
 import ./proposals { Tuning }
 import ./questions { Question }
+import ./readers { unescape }
 import ./rehearsals { Rehearsal, Source, Step }
 import ./spellings { UsualSpellings, Variants }
 import ./step_rules { can_all_be_done, is_inside, is_of, leaves_none_behind, takes_only_members }
-import ./survey { Survey }
+import ./survey
 import ./trees { Tree }
-import ./readers { unescape }
 
 // `value_spellings` is as in the report. The steps treat each value's spellings as one.
 pub data Steps { layout: List<Text>, steps: List<Step>, value_spellings: List<Variants> = [] }

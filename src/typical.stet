@@ -2,10 +2,10 @@
 import ./places { Binding }
 import ./question_syntax { write_word }
 import ./questions { Filter, Question }
+import ./readers
 import ./spellings { UsualSpellings }
 import ./survey { Survey }
 import ./values { Value }
-import ./readers
 
 // Asks for one value of each key: the one with the median number of files.
 pub fn questions_for(surveyed: Survey, usual: UsualSpellings) -> List<Question> {

@@ -1,5 +1,5 @@
-import ./samples
 import ./readers { Reader }
+import ./samples
 
 fn made_up_for(key: Str, value: Str) -> List<Question> {
   files = samples.files(["{key}={value}/x"])

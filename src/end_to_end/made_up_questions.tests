@@ -4,8 +4,8 @@ import printf
 import shlex
 import server/scenarios { run_command }
 import ../main { printed, report_of, tiny_sizes, with_dataset }
-import ../report { Report }
 import ../readers
+import ../report { Report }
 
 test "with no questions, a middling value of each key is asked for" with scenarios {
   files: List<(Text, Size)> = [
