@@ -285,6 +285,8 @@ fn run(options: Options) -> u8 {
 }
 
 fn main() -> u8 {
+  claim every run(_) returned code { result == code }
+
   // A refusal exits with 3 just if it's of steps for a dataset that couldn't all be surveyed.
   claim every run(options) failed _ {
     (result == 3)
